@@ -1,0 +1,14 @@
+// Cues, and their times in the film.
+
+// Milliseconds from the start of the film. A time has two digits for its hours.
+pub type Time = Int where 0 <= it < 100 * 3_600_000
+
+// A cue is on screen from `start` up to, but not including, `end`. A file may have them the wrong
+// way around, which is for the timing check to report.
+pub data Span { start: Time, end: Time }
+
+pub data Cue {
+  number: Size,  // Its position in the file, from 1.
+  span: Span,
+  text: Text,  // What the viewer sees, without formatting tags, and with "\n" between lines.
+}

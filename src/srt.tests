@@ -1,0 +1,46 @@
+test parse_time {
+  "00:00:00,000"  => 0
+  "01:02:03,004"  => 3_723_004
+  "01:02:03.004"  => 3_723_004
+  "99:59:59,999"  => 359_999_999
+  "00:60:00,000"  => none
+  "00:00:60,000"  => none
+  "00:00:01,5"    => none
+  "00:00:-1,000"  => none
+  "100:00:00,000" => none
+  "00:01,000"     => none
+}
+
+test without_tags {
+  "<i>Go</i> <B>now</B>"               => "Go now"
+  `{\an8}<font color="red"> Up</font>` => "Up"
+  "1 < 2 and 3 > 2"                    => "1 < 2 and 3 > 2"
+  "<é> \{sighs\} <i"                   => "<é> \{sighs\} <i"
+}
+
+test "a file from another editor is read, and its cues are numbered by position" {
+  file = "\u{feff}7\r\n00:00:01,000 --> 00:00:02,500 X1:40\r\n<i>Où ?</i> \r\n12\r\n \r\n\r\n"
+    + "7\r\n00:00:04,000-->00:00:03,000"
+  expect parse(file) == [
+    Cue { number: 1, span: Span { start: 1000, end: 2500 }, text: "Où ?\n12" },
+    Cue { number: 2, span: Span { start: 4000, end: 3000 }, text: "" },
+  ]
+}
+
+test "a damaged file is refused at the line that's wrong" {
+  times = "00:00:01,000 --> 00:00:02,000"
+  expect parse(" \n") fails Invalid { line_number: 1, problem: :no_cues }
+  expect parse("{times}\nHi") fails Invalid { line_number: 1, problem: :no_number }
+  expect parse("\n1") fails Invalid { line_number: 3, problem: :no_times }
+  expect parse("1\n00:00:01,000 -->\nHi") fails Invalid { line_number: 2, problem: :no_times }
+  expect parse("1\n{times}\nHi\n\nthere") fails Invalid { line_number: 5, problem: :no_number }
+  expect parse("1\n{times}\nHi\n2\n{times}") fails Invalid {
+    line_number: 5,
+    problem: :no_blank_line,
+  }
+
+  expect parse("1\n{times}\n2\n0:0:3 --> 00:00:04,000") fails Invalid {
+    problem: :no_blank_line,
+    ..,
+  }
+}
