@@ -12,3 +12,12 @@ pub data Cue {
   span: Span,
   text: Text,  // What the viewer sees, without formatting tags, and with "\n" between lines.
 }
+
+// In milliseconds. It's negative if the span ends before it starts.
+pub fn Span.length(self) -> Int { @end - @start }
+
+// Writes a time as a SubRip file has it, so that the editor can search for it.
+pub fn time_text(time: Time) -> Text {
+  (hours, minutes, seconds) = (time / 3_600_000, time / 60_000 % 60, time / 1000 % 60)
+  "{hours.zero_pad(2)}:{minutes.zero_pad(2)}:{seconds.zero_pad(2)},{(time % 1000).zero_pad(3)}"
+}

@@ -5,11 +5,14 @@ import cli
 import io
 import system
 import ./cues { Cue }
+import ./pipeline
+import ./report
 import ./srt
 
 // Checks a film's subtitles in several languages.
 data Options {
-  languages: List<(Language, cli.File)>,  // a language's code, and its SubRip file
+  languages: List<(Language, cli.File)>,   // a language's code, and its SubRip file
+  min_duration: PositiveDuration = 833ms,  // a cue that's shown for less is too brief to see
 } where not languages.is_empty(), "--language is needed"
 
 Options is cli.Cli { languages as "-l --language CODE FILE" }
@@ -17,6 +20,8 @@ Options is cli.Cli { languages as "-l --language CODE FILE" }
 type Language = Text
   where not it.is_empty() and it.bytes.all(c => c.is_letter() or c.is_digit() or c is '-' | '_'),
     "needs a code of letters, digits, - and _, such as pt-BR"
+
+type PositiveDuration = Duration where it > 0s, "has to be more than 0s"
 
 // The ways that a run can fail. Each one holds the message for the user.
 type Failure = bad_input(Text) | lost_output(Text)
@@ -28,11 +33,17 @@ fn read_cues(file: cli.File) -> List<Cue> {
   }
 }
 
-fn run(options: Options) {
-  for (language, file) in options.languages {
-    line = "{language}: {read_cues(file).size.with_noun("cue", "cues")}\n"
-    io.write_stdout(line) catch e { fail Failure.lost_output("the report is incomplete: {e}") }
+fn run(options: Options) -> u8 {
+  // Every file is read first, so that a mistake in one is reported at once.
+  tracks =
+    options.languages.map(((language, file)) => pipeline.Track { language, cues: read_cues(file) })
+  settings = pipeline.Settings { min_duration: options.min_duration }
+
+  tallies = tracks.map(track => pipeline.run(track, settings)) catch e {
+    fail Failure.lost_output("the report is incomplete: {e}")
   }
+
+  report.exit_code(tallies)
 }
 
 fn report_error(exit_code: u8, message: Str) -> u8 {
@@ -42,11 +53,9 @@ fn report_error(exit_code: u8, message: Str) -> u8 {
 fn main() -> u8 {
   options = cli.read<Options>("subcheck") catch e { return cli.report(e) }
   run(options) catch failure {
-    return match failure {
+    match failure {
       :bad_input(message) => report_error(2, message)
       :lost_output(message) => report_error(4, message)
     }
   }
-
-  0
 }

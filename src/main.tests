@@ -9,14 +9,26 @@ fn with_tool(scene: fn()) {
   scenarios.run(main, autostart: false, files: [("good.srt", good_file)], scene)
 }
 
+fn srt_file(all: [(cues.Time, cues.Time, Str)]) -> Text {
+  var file = ""
+  for index, (start, end, text) in all {
+    file.add("{index + 1}\n{cues.time_text(start)} --> {cues.time_text(end)}\n{text}\n\n")
+  }
+
+  file
+}
+
+fn lines(all: [Str]) -> Text { all.join("\n") + "\n" }
+
 fn refusal(message: Str) -> CommandResult {
   CommandResult { exit_code: 2, stderr: "subcheck: {message}\n" }
 }
 
 test "each language's file is read" {
   with_tool(() => {
-    expect run_command("-l en good.srt -l pt-BR good.srt")
-      == CommandResult { stdout: "en: 1 cue\npt-BR: 1 cue\n" }
+    expect run_command("-l en good.srt -l pt-BR good.srt") == CommandResult {
+      stdout: "en finished 1 cue: 1 passed, 0 failed\npt-BR finished 1 cue: 1 passed, 0 failed\n",
+    }
   })
 }
 
@@ -28,5 +40,26 @@ test "a file that can't be read is refused" {
     expect run_command("-l en latin1.srt") == refusal("latin1.srt: it isn't UTF-8 text")
     expect run_command("-l en bad.srt")
       == refusal("bad.srt:2: expected times such as 00:01:02,500 --> 00:01:04,000")
+  })
+}
+
+test "overlaps and brief cues are reported" {
+  with_tool(() => {
+    write_file("en.srt", srt_file([
+      (0, 2000, "A"),
+      (1500, 2000, "B"),
+      (4000, 3000, ""),
+      (5000, 6000, "D"),
+    ]))
+    expect run_command("-l en en.srt") == CommandResult {
+      exit_code: 1,
+      stdout: lines([
+        "en cue 2 at 00:00:01,500 failed: overlaps cue 1; too brief to see at 500 ms",
+        "en cue 3 at 00:00:04,000 failed: ends before it starts",
+        "en finished 4 cues: 2 passed, 2 failed",
+      ]),
+    }
+
+    expect run_command("-l en en.srt --min-duration 1001ms").stdout.contains("cue 4")
   })
 }

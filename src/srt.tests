@@ -44,3 +44,7 @@ test "a damaged file is refused at the line that's wrong" {
     ..,
   }
 }
+
+test "a time reads back as it was written" (time: Time) {
+  expect parse_time(cues.time_text(time)) == time
+}

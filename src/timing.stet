@@ -1,0 +1,53 @@
+// The timing check, which catches overlaps and cues too brief to see.
+import ./cues { Span, Time }
+
+pub data Findings {
+  overlaps: Size?,  // The number of the nearest earlier cue that it overlaps.
+  is_too_brief: Bool,
+}
+
+// The cues of one language that have been checked so far, in the file's order.
+pub type Timeline { pub readonly spans: List<Span> = [], latest_end: Time = 0 }
+  claim every span in @spans { span.end <= @latest_end }
+
+pub fn Timeline.new() -> Timeline {
+  claim result.spans.is_empty()
+
+  Timeline {}
+}
+
+// Checks the next cue against all the earlier ones, since a long cue can overlap several.
+pub fn Timeline.check(edit self, span: Span, min_duration: Duration) -> Findings {
+  claim @spans == old @spans + [span]
+  claim result.is_too_brief == (Duration.from_ms(span.end - span.start) < min_duration)
+
+  // A cue is only blamed for a real overlap.
+  claim if result.overlaps is some(number) {
+    1 <= number <= (old @spans).size
+      and is_shown(span, max(span.start, (old @spans)[number - 1].start))
+      and is_shown((old @spans)[number - 1], max(span.start, (old @spans)[number - 1].start))
+  }
+
+  // If it isn't blamed, there's no moment when it shares the screen with an earlier cue.
+  claim if result.overlaps is none {
+    every earlier in old @spans {
+      every moment: Int { not (is_shown(earlier, moment) and is_shown(span, moment)) }
+    }
+  }
+
+  // In a well-timed file each cue starts after all the others have ended, so there's no search.
+  overlapped = if span.start >= @latest_end {
+    none
+  } else {
+    @spans.find_last_where(earlier => max(earlier.start, span.start) < min(earlier.end, span.end))
+  }
+
+  @spans.push(span)
+  @latest_end = max(@latest_end, span.end)
+  Findings {
+    overlaps: overlapped.map(index => Size(index + 1)),
+    is_too_brief: Duration.from_ms(span.length()) < min_duration,
+  }
+}
+
+spec fn is_shown(span: Span, moment: Int) -> Bool { span.start <= moment < span.end }
