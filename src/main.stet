@@ -1,4 +1,4 @@
-// subcheck --language CODE FILE ...
+// subcheck --language CODE LIMIT FILE ...
 //
 // Checks a film's subtitles in several languages.
 import cli
@@ -7,15 +7,17 @@ import system
 import ./cues { Cue }
 import ./pipeline
 import ./report
+import ./speed
 import ./srt
 
 // Checks a film's subtitles in several languages.
 data Options {
-  languages: List<(Language, cli.File)>,   // a language's code, and its SubRip file
+  // a code, characters per second and an .srt file
+  languages: List<(Language, speed.Limit, cli.File)>,
   min_duration: PositiveDuration = 833ms,  // a cue that's shown for less is too brief to see
 } where not languages.is_empty(), "--language is needed"
 
-Options is cli.Cli { languages as "-l --language CODE FILE" }
+Options is cli.Cli { languages as "-l --language CODE LIMIT FILE" }
 
 type Language = Text
   where not it.is_empty() and it.bytes.all(c => c.is_letter() or c.is_digit() or c is '-' | '_'),
@@ -35,8 +37,12 @@ fn read_cues(file: cli.File) -> List<Cue> {
 
 fn run(options: Options) -> u8 {
   // Every file is read first, so that a mistake in one is reported at once.
-  tracks =
-    options.languages.map(((language, file)) => pipeline.Track { language, cues: read_cues(file) })
+  tracks = options.languages.map(((language, limit, file)) => pipeline.Track {
+    language,
+    limit,
+    cues: read_cues(file),
+  })
+
   settings = pipeline.Settings { min_duration: options.min_duration }
 
   tallies = tracks.map(track => pipeline.run(track, settings)) catch e {

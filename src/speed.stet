@@ -1,0 +1,40 @@
+// The reading speed check, which compares characters per second with the editor's limit.
+import unicode
+import ./cues { Cue }
+
+// Characters per second.
+pub type Speed = Decimal(1)
+pub type Limit = Speed where it > 0, "needs a reading speed of more than 0"
+
+pub data TooFast {
+  speed: Speed?,  // It's none if the cue has no time on screen.
+  limit: Limit,
+}
+
+pub fn check(cue: Cue, limit: Limit) -> TooFast? {
+  compare(character_count(cue.text), cue.span.length(), limit)
+}
+
+// Counts what a viewer sees as characters, spaces included. So a letter with its accents is one,
+// and line breaks and invisible marks, such as those that set the text's direction, are none.
+fn character_count(text: Str) -> Size {
+  unicode.graphemes(text)
+    .filter(
+      grapheme => grapheme.char_list().any(c => c != '\n' and not unicode.is_default_ignorable(c))
+    ).size
+}
+
+fn compare(characters: Size, length_ms: Int, limit: Limit) -> TooFast? {
+  // A cue passes just when there's nothing to read, or a viewer who reads at the limit finishes it.
+  // A Speed's units are tenths.
+  claim (result is none) == (characters == 0 or characters * 10 * 1000 <= limit.units * length_ms)
+
+  // The editor is never shown a speed that looks as if it were allowed.
+  claim if result is some(too_fast) and too_fast.speed is some(speed) { speed > limit }
+
+  if characters == 0 { return none }
+  if length_ms <= 0 { return TooFast { speed: none, limit } }
+
+  speed = Speed.units((characters * 10 * 1000).ceil_div(length_ms))
+  if speed > limit { TooFast { speed, limit } } else { none }
+}
