@@ -1,0 +1,70 @@
+// The approved wording check, which asks the glossary service. README.md describes its API.
+import backoff
+import json { Json }
+import web
+
+pub type Attempts = Int where it >= 1
+pub type Glossary { api: web.Client, attempts: Attempts }
+
+// A term in a cue that isn't approved, and what to write instead if the glossary says.
+pub data Term is Json { term: Text, approved: Text? }
+
+pub type Answer = answered(unapproved: List<Term>) | unanswered(reason: Text)
+
+data Question is Json { language: Text, text: Text }
+
+// `unapproved` has no default, so that a reply such as {} isn't taken for approval.
+data Reply is Json { unapproved: List<Term> }
+
+type CallFailure { reason: Text, may_retry: Bool = true, retry_after: Duration = 0s }
+
+const first_retry_delay = 200ms
+
+// This caps Retry-After too, so that the service can't hold up a canceled language for hours.
+const max_retry_delay = 30s
+
+// `timeout` limits each attempt. The client's own retries aren't used, because they wouldn't repeat
+// a call whose reply is garbled.
+pub fn at(url: Url, timeout: Duration, attempts: Attempts) -> Glossary {
+  Glossary { api: web.Client { site: web.site(url), timeout }, attempts }
+}
+
+pub fn Glossary.check(self, language: Str, text: Str) -> Answer {
+  // An answer is never made up. It's what the service said, in a response with status 200.
+  claim if result is :answered(terms) {
+    any web.Client.send(_, _, _) returned :response(response) {
+      response.status == 200 and terms_in(response.body) == terms
+    }
+  }
+
+  question = json.encode(Question { language, text })
+  var retries = backoff.Backoff.new(@attempts, first_retry_delay, max_retry_delay)
+  loop {
+    terms = @ask(question) catch failure {
+      if failure.may_retry and retries.wait(at_least: failure.retry_after) { continue }
+      return :unanswered(failure.reason)
+    }
+
+    return :answered(terms)
+  }
+}
+
+fn Glossary.ask(self, question: Str) -> List<Term> {
+  sent = @api.send("/check", web.Request { method: "POST", body: :json(question), effect: :reads })
+  :response(response) = sent else fail CallFailure { reason: sent.describe() }
+
+  if response.status != 200 {
+    fail CallFailure {
+      reason: "status {response.status}",
+      may_retry: is_temporary(response.status),
+      retry_after: response.retry_after(Clock.now(), max_retry_delay) else 0s,
+    }
+  }
+
+  terms_in(response.body) else fail CallFailure { reason: "unreadable reply" }
+}
+
+fn terms_in(body: [u8]) -> List<Term>? { json.try_decode<Reply>(try body.utf8())?.unapproved }
+
+// Any other status refuses the question itself, so asking again would get the same.
+fn is_temporary(status: u16) -> Bool { status is 408 | 429 | 500..=599 }

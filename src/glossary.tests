@@ -1,0 +1,46 @@
+const approval = `{"unapproved":[]}`
+
+// Returns the answer after these replies, and the number of calls that it took.
+fn check_with(replies: List<web.SendResult>) -> (Answer, Int) {
+  var http = web.FakeHttp { replies }
+  answer = with Http = edit http { at("https://glossary.example", 2s, 3).check("en", "Hi") }
+  (answer, http.sent.size)
+}
+
+test "the service's terms are passed on" {
+  body = `{"unapproved":[{"term":"lazer","approved":"laser"},{"term":"darn"}],"version":7}`
+  terms: List<Term> = [
+    Term { term: "lazer", approved: "laser" },
+    Term { term: "darn", approved: none },
+  ]
+  expect check_with([web.reply(200, body)]) == (:answered(terms), 1)
+}
+
+test "a slow or failed call is retried" {
+  failure = each(
+    web.SendResult.timed_out,
+    web.reply(408),
+    web.reply(429),
+    web.reply(500),
+    web.reply(200, "<html>"),
+  )
+  expect check_with([failure, failure, web.reply(200, approval)]) == (:answered([]), 3)
+}
+
+test "after the last attempt, the reason is the last one's" {
+  expect check_with([:timed_out, web.reply(500), web.reply(503), web.reply(200, approval)])
+    == (:unanswered("status 503"), 3)
+}
+
+test "a reply that doesn't list the unapproved terms isn't approval" {
+  reply = web.reply(
+    200,
+    each("", "\{}", "[]", `{"unapproved":null}`, `{"unapproved":[{}]}`, `{"unapproved":[`),
+  )
+  expect check_with([reply, reply, reply]) == (:unanswered("unreadable reply"), 3)
+}
+
+test "a refusal isn't retried, whatever its body says" {
+  status: u16 = each(202, 302, 400, 404)
+  expect check_with([web.reply(status, approval)]) == (:unanswered("status {status}"), 1)
+}
