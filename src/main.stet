@@ -1,10 +1,13 @@
-// subcheck --language CODE LIMIT FILE ...
+// subcheck --glossary URL --language CODE LIMIT FILE ...
 //
 // Checks a film's subtitles in several languages.
 import cli
+import client
 import io
+import settings
 import system
 import ./cues { Cue }
+import ./glossary
 import ./pipeline
 import ./report
 import ./speed
@@ -12,12 +15,17 @@ import ./srt
 
 // Checks a film's subtitles in several languages.
 data Options {
+  glossary: cli.Setting,  // the glossary service's address
   // a code, characters per second and an .srt file
   languages: List<(Language, speed.Limit, cli.File)>,
   min_duration: PositiveDuration = 833ms,  // a cue that's shown for less is too brief to see
+  timeout: PositiveDuration = 2s,          // how long to wait for each call to the glossary
+  attempts: glossary.Attempts = 3,         // how many times to ask the glossary about a cue
 } where not languages.is_empty(), "--language is needed"
 
-Options is cli.Cli { languages as "-l --language CODE LIMIT FILE" }
+Options is cli.Cli {
+  glossary as "--glossary URL", languages as "-l --language CODE LIMIT FILE"
+}
 
 type Language = Text
   where not it.is_empty() and it.bytes.all(c => c.is_letter() or c.is_digit() or c is '-' | '_'),
@@ -35,6 +43,14 @@ fn read_cues(file: cli.File) -> List<Cue> {
   }
 }
 
+fn configured_glossary(options: Options) -> glossary.Glossary {
+  url = settings.parse_url(options.glossary.setting())
+    else fail Failure.bad_input("--glossary has to be an http or https URL")
+  glossary.at(url, options.timeout, options.attempts) catch e {
+    fail Failure.bad_input("--glossary: {e.operator_message()}")
+  }
+}
+
 fn run(options: Options) -> u8 {
   // Every file is read first, so that a mistake in one is reported at once.
   tracks = options.languages.map(((language, limit, file)) => pipeline.Track {
@@ -43,10 +59,16 @@ fn run(options: Options) -> u8 {
     cues: read_cues(file),
   })
 
-  settings = pipeline.Settings { min_duration: options.min_duration }
+  config = pipeline.Config {
+    min_duration: options.min_duration,
+    glossary: configured_glossary(options),
+  }
 
-  tallies = tracks.map(track => pipeline.run(track, settings)) catch e {
-    fail Failure.lost_output("the report is incomplete: {e}")
+  // The pool is quiet because the report says why a cue is unchecked.
+  tallies = with Http = client.new_pool(quiet: true) {
+    tracks.map(track => pipeline.run(track, config)) catch e {
+      fail Failure.lost_output("the report is incomplete: {e}")
+    }
   }
 
   report.exit_code(tallies)

@@ -1,7 +1,12 @@
 // These tests run the real main on a simulated machine.
-import server/scenarios { CommandResult, run_command, write_file }
+import server/scenarios {
+  Behavior, CommandResult, Peers, peer_address, run_command, set_peer, set_peer_behavior,
+  write_file,
+}
+import ./scene { FakeGlossary, lines, srt_file, well_timed }
 
 with scenarios
+with Peers = FakeGlossary {}
 
 const good_file = "1\n00:00:01,000 --> 00:00:03,000\nHello.\n"
 
@@ -9,16 +14,9 @@ fn with_tool(scene: fn()) {
   scenarios.run(main, autostart: false, files: [("good.srt", good_file)], scene)
 }
 
-fn srt_file(all: [(cues.Time, cues.Time, Str)]) -> Text {
-  var file = ""
-  for index, (start, end, text) in all {
-    file.add("{index + 1}\n{cues.time_text(start)} --> {cues.time_text(end)}\n{text}\n\n")
-  }
-
-  file
+fn subcheck(arguments: Str) -> CommandResult {
+  run_command("--glossary {peer_address("glossary")} {arguments}")
 }
-
-fn lines(all: [Str]) -> Text { all.join("\n") + "\n" }
 
 fn refusal(message: Str) -> CommandResult {
   CommandResult { exit_code: 2, stderr: "subcheck: {message}\n" }
@@ -26,8 +24,8 @@ fn refusal(message: Str) -> CommandResult {
 
 test "each language's file is read" {
   with_tool(() => {
-    expect run_command("-l en 17 good.srt -l pt-BR 17 good.srt") == CommandResult {
-      stdout: "en finished 1 cue: 1 passed, 0 failed\npt-BR finished 1 cue: 1 passed, 0 failed\n",
+    expect subcheck("-l en 17 good.srt -l pt-BR 17 good.srt") == CommandResult {
+      stdout: "en finished 1 cue: 1 passed, 0 failed, 0 unchecked\npt-BR finished 1 cue: 1 passed, 0 failed, 0 unchecked\n",
     }
   })
 }
@@ -36,9 +34,9 @@ test "a file that can't be read is refused" {
   with_tool(() => {
     write_file("bad.srt", "1\nHello.\n")
     write_file("latin1.srt", concat([good_file, [0xe9]]))
-    expect run_command("-l en 17 gone.srt") == refusal("gone.srt: no such file or folder")
-    expect run_command("-l en 17 latin1.srt") == refusal("latin1.srt: it isn't UTF-8 text")
-    expect run_command("-l en 17 bad.srt")
+    expect subcheck("-l en 17 gone.srt") == refusal("gone.srt: no such file or folder")
+    expect subcheck("-l en 17 latin1.srt") == refusal("latin1.srt: it isn't UTF-8 text")
+    expect subcheck("-l en 17 bad.srt")
       == refusal("bad.srt:2: expected times such as 00:01:02,500 --> 00:01:04,000")
   })
 }
@@ -51,29 +49,93 @@ test "overlaps and brief cues are reported" {
       (4000, 3000, "C"),
       (5000, 6000, "D"),
     ]))
-    expect run_command("-l en 17 en.srt") == CommandResult {
+    expect subcheck("-l en 17 en.srt") == CommandResult {
       exit_code: 1,
       stdout: lines([
         "en cue 2 at 00:00:01,500 failed: overlaps cue 1; too brief to see at 500 ms",
         "en cue 3 at 00:00:04,000 failed: ends before it starts; no time to read it",
-        "en finished 4 cues: 2 passed, 2 failed",
+        "en finished 4 cues: 2 passed, 2 failed, 0 unchecked",
       ]),
     }
 
-    expect run_command("-l en 17 en.srt --min-duration 1001ms").stdout.contains("cue 4")
+    expect subcheck("-l en 17 en.srt --min-duration 1001ms").stdout.contains("cue 4")
   })
 }
 
 test "each language has its own reading speed, and tags don't count" {
   with_tool(() => {
     write_file("a.srt", srt_file([(0, 1000, "<i>Twelve</i>\nlong..")]))
-    expect run_command("-l en 12 a.srt -l ja 11.5 a.srt") == CommandResult {
+    expect subcheck("-l en 12 a.srt -l ja 11.5 a.srt") == CommandResult {
       exit_code: 1,
       stdout: lines([
-        "en finished 1 cue: 1 passed, 0 failed",
+        "en finished 1 cue: 1 passed, 0 failed, 0 unchecked",
         "ja cue 1 at 00:00:00,000 failed: too fast at 12.0 characters a second (limit 11.5)",
-        "ja finished 1 cue: 0 passed, 1 failed",
+        "ja finished 1 cue: 0 passed, 1 failed, 0 unchecked",
       ]),
     }
+  })
+}
+
+test "a cue passes only if the glossary answers, and approves" {
+  with_tool(() => {
+    write_file("en.srt", well_timed(["A\n<i>lazer</i>", "flaky", "silent", "slow"]))
+    expect subcheck("-l en 17 en.srt") == CommandResult {
+      exit_code: 3,
+      stdout: lines([
+        `en cue 1 at 00:01:00,000 failed: "lazer" should be "laser"`,
+        "en cue 3 at 00:03:00,000 unchecked: no answer from the glossary (no response in time)",
+        "en finished 4 cues: 2 passed, 1 failed, 1 unchecked",
+      ]),
+    }
+
+    expect Peers.asked.map(asked => asked.text).sorted()
+      == ["A\nlazer", "flaky", "flaky", "silent", "silent", "silent", "slow"]
+  })
+}
+
+test "the editor chooses the timeout and the number of attempts" {
+  with_tool(() => {
+    write_file("en.srt", well_timed(["slow"]))
+    expect subcheck("-l en 17 en.srt --timeout 500ms --attempts 2").exit_code == 3
+    expect Peers.asked.size == 2
+  })
+}
+
+test "a request to wait is obeyed, but only for 30 seconds" {
+  with_tool(() => {
+    write_file("en.srt", well_timed(["busy"]))
+    expect subcheck("-l en 17 en.srt").exit_code == 0
+    expect 30s <= Peers.asked[1].at - Peers.asked[0].at < 31s
+  })
+}
+
+test "an unchecked cue's other faults are still listed" {
+  with_tool(() => {
+    _ = peer_address("glossary")
+    set_peer("glossary", each(:down, :drop, :stall, :status(503)))
+    write_file("en.srt", srt_file([(0, 500, "A")]))
+    run = subcheck("-l en 17 en.srt")
+    expect run.exit_code == 3 and run.stderr == ""
+    expect run.stdout.starts_with(
+      "en cue 1 at 00:00:00,000 unchecked: too brief to see at 500 ms; no answer"
+    )
+  })
+}
+
+test "the glossary can't forge a line of the report" {
+  with_tool(() => {
+    _ = peer_address("glossary")
+    set_peer_behavior("glossary", Behavior { body: `{"unapproved":[{"term":"a\nb\u001b"}]}` })
+    expect subcheck("-l en 17 good.srt").stdout == lines([
+      "en cue 1 at 00:00:01,000 failed: \"a\u{fffd}b\u{fffd}\" isn't approved",
+      "en finished 1 cue: 0 passed, 1 failed, 0 unchecked",
+    ])
+  })
+}
+
+test "the glossary's address has to be a URL" {
+  with_tool(() => {
+    expect run_command("--glossary nowhere -l en 17 good.srt")
+      == refusal("--glossary has to be an http or https URL")
   })
 }

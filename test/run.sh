@@ -5,6 +5,6 @@ set -eu
 "$PROGRAM" --help | grep -q -- --language
 
 code=0
-"$PROGRAM" -l en 17 missing.srt 2> err || code=$?
+"$PROGRAM" --glossary "$URL" -l en 17 missing.srt 2> err || code=$?
 [ "$code" = 2 ]
 grep -q 'missing.srt: no such file or folder' err
