@@ -6,6 +6,7 @@ import client
 import io
 import settings
 import system
+import tasks
 import ./cues { Cue }
 import ./glossary
 import ./pipeline
@@ -21,7 +22,11 @@ data Options {
   min_duration: PositiveDuration = 833ms,  // a cue that's shown for less is too brief to see
   timeout: PositiveDuration = 2s,          // how long to wait for each call to the glossary
   attempts: glossary.Attempts = 3,         // how many times to ask the glossary about a cue
-} where not languages.is_empty(), "--language is needed"
+  queue_size: pipeline.Count = 4,          // how many cues each queue holds
+}
+  where not languages.is_empty(), "--language is needed",
+    Set.of(languages.map(language => language.0)).size == languages.size,
+    "a language is given twice"
 
 Options is cli.Cli {
   glossary as "--glossary URL", languages as "-l --language CODE LIMIT FILE"
@@ -62,11 +67,12 @@ fn run(options: Options) -> u8 {
   config = pipeline.Config {
     min_duration: options.min_duration,
     glossary: configured_glossary(options),
+    queue_size: options.queue_size,
   }
 
   // The pool is quiet because the report says why a cue is unchecked.
   tallies = with Http = client.new_pool(quiet: true) {
-    tracks.map(track => pipeline.run(track, config)) catch e {
+    tasks.map(tracks, track => pipeline.run(track, config)) catch e {
       fail Failure.lost_output("the report is incomplete: {e}")
     }
   }

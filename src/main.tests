@@ -1,9 +1,9 @@
 // These tests run the real main on a simulated machine.
 import server/scenarios {
-  Behavior, CommandResult, Peers, peer_address, run_command, set_peer, set_peer_behavior,
-  write_file,
+  Behavior, CommandResult, HostProcess, start_command, wait, Peers, peer_address, run_command,
+  set_peer, set_peer_behavior, write_file,
 }
-import ./scene { FakeGlossary, lines, srt_file, well_timed }
+import ./scene { FakeGlossary, lines, report_on, srt_file, well_timed }
 
 with scenarios
 with Peers = FakeGlossary {}
@@ -18,15 +18,22 @@ fn subcheck(arguments: Str) -> CommandResult {
   run_command("--glossary {peer_address("glossary")} {arguments}")
 }
 
+fn start_subcheck(arguments: Str) -> HostProcess {
+  start_command("--glossary {peer_address("glossary")} {arguments}")
+}
+
 fn refusal(message: Str) -> CommandResult {
   CommandResult { exit_code: 2, stderr: "subcheck: {message}\n" }
 }
 
 test "each language's file is read" {
   with_tool(() => {
-    expect subcheck("-l en 17 good.srt -l pt-BR 17 good.srt") == CommandResult {
-      stdout: "en finished 1 cue: 1 passed, 0 failed, 0 unchecked\npt-BR finished 1 cue: 1 passed, 0 failed, 0 unchecked\n",
-    }
+    run = subcheck("-l en 17 good.srt -l pt-BR 17 good.srt")
+    expect run.exit_code == 0 and run.stderr == ""
+    expect run.stdout.lines().sorted() == [
+      "en finished 1 cue: 1 passed, 0 failed, 0 unchecked",
+      "pt-BR finished 1 cue: 1 passed, 0 failed, 0 unchecked",
+    ]
   })
 }
 
@@ -65,14 +72,13 @@ test "overlaps and brief cues are reported" {
 test "each language has its own reading speed, and tags don't count" {
   with_tool(() => {
     write_file("a.srt", srt_file([(0, 1000, "<i>Twelve</i>\nlong..")]))
-    expect subcheck("-l en 12 a.srt -l ja 11.5 a.srt") == CommandResult {
-      exit_code: 1,
-      stdout: lines([
-        "en finished 1 cue: 1 passed, 0 failed, 0 unchecked",
-        "ja cue 1 at 00:00:00,000 failed: too fast at 12.0 characters a second (limit 11.5)",
-        "ja finished 1 cue: 0 passed, 1 failed, 0 unchecked",
-      ]),
-    }
+    run = subcheck("-l en 12 a.srt -l ja 11.5 a.srt")
+    expect run.exit_code == 1 and run.stderr == "" and run.stdout.lines().size == 3
+    expect report_on("en", run.stdout) == ["en finished 1 cue: 1 passed, 0 failed, 0 unchecked"]
+    expect report_on("ja", run.stdout) == [
+      "ja cue 1 at 00:00:00,000 failed: too fast at 12.0 characters a second (limit 11.5)",
+      "ja finished 1 cue: 0 passed, 1 failed, 0 unchecked",
+    ]
   })
 }
 
@@ -137,5 +143,34 @@ test "the glossary's address has to be a URL" {
   with_tool(() => {
     expect run_command("--glossary nowhere -l en 17 good.srt")
       == refusal("--glossary has to be an http or https URL")
+  })
+}
+
+test "a language can't be given twice" {
+  with_tool(() => {
+    expect subcheck("-l en 17 good.srt -l en 20 good.srt")
+      == refusal("a language is given twice (see --help)")
+  })
+}
+
+test "a language that's held up doesn't hold up another" {
+  with_tool(() => {
+    write_file("de.srt", well_timed(List.filled(40, "silent")))
+    write_file("fr.srt", well_timed(List.filled(40, "Oui.")))
+    process = start_subcheck("-l de 17 de.srt -l fr 17 fr.srt")
+    wait(1s)
+    expect process.stdout() == "fr finished 40 cues: 40 passed, 0 failed, 0 unchecked\n"
+    expect process.wait_for_exit(10m) == 3
+  })
+}
+
+test "if nobody reads the report, every language stops" {
+  with_tool(() => {
+    write_file("de.srt", well_timed(List.filled(40, "silent")))
+    write_file("fr.srt", well_timed(List.filled(40, "slow lazer")))
+    process = start_subcheck("-l de 17 de.srt -l fr 17 fr.srt")
+    process.close_output()
+    expect process.wait_for_exit(2s) == 4
+    expect process.stderr().starts_with("subcheck: the report is incomplete")
   })
 }

@@ -1,5 +1,12 @@
-// Takes one language's cues through the checks, and prints its report.
+// One language's pipeline. Each stage is a task, and each arrow is a queue of limited size:
+//
+//     admit -> timing -> reading speed -> wording -> report
+//
+// A stage closes its output when its input ends, so the pipeline drains from the front. Languages
+// share no queue and no task, so one that's held up doesn't hold up another.
 import io
+import queue { Queue, Request, Response }
+import tasks
 import ./cues { Cue }
 import ./glossary { Glossary }
 import ./report { Checked, Tally }
@@ -9,19 +16,82 @@ import ./timing
 // One language's subtitles.
 pub data Track { language: Text, limit: speed.Limit, cues: List<Cue> }
 
+pub type Count = Size where it >= 1
+
 // The settings that all languages share.
-pub data Config { min_duration: Duration, glossary: Glossary }
+pub data Config { min_duration: Duration, glossary: Glossary, queue_size: Count }
 
+// A cue after the first check, and after the second.
+data Timed { cue: Cue, timing: timing.Findings }
+data Paced { cue: Cue, timing: timing.Findings, too_fast: speed.TooFast? }
+
+shared port TimingQueue = Queue<Cue> { handle }
+shared port SpeedQueue = Queue<Timed> { handle }
+shared port WordingQueue = Queue<Paced> { handle }
+shared port ReportQueue = Queue<Checked> { handle }
+
+fn timing_queue(take request: Request<Cue>) -> Response<Cue> { TimingQueue.handle(request) }
+fn speed_queue(take request: Request<Timed>) -> Response<Timed> { SpeedQueue.handle(request) }
+fn wording_queue(take request: Request<Paced>) -> Response<Paced> { WordingQueue.handle(request) }
+fn report_queue(take request: Request<Checked>) -> Response<Checked> { ReportQueue.handle(request) }
+
+// Prints the language's report as its cues are checked. It fails only if that can't be written.
 pub fn run(track: Track, config: Config) -> Tally {
-  var timeline = timing.Timeline.new(), tally = Tally { cue_count: track.cues.size }
-  for cue in track.cues {
-    checked = Checked {
-      cue,
-      timing: timeline.check(cue.span, config.min_duration),
-      too_fast: speed.check(cue, track.limit),
-      wording: config.glossary.check(track.language, cue.text),
-    }
+  with TimingQueue = Queue<Cue>.new(config.queue_size),
+      SpeedQueue = Queue<Timed>.new(config.queue_size),
+      WordingQueue = Queue<Paced>.new(config.queue_size),
+      ReportQueue = Queue<Checked>.new(config.queue_size) {
+    (tally, _, _, _, _) = tasks.all(
+      () => print_report(track),
+      () => check_wording(track.language, config),
+      () => check_speed(track.limit),
+      () => check_timing(config.min_duration),
+      () => admit(track),
+    )
 
+    tally
+  }
+}
+
+fn admit(track: Track) {
+  for cue in track.cues {
+    if not queue.put(timing_queue, cue) { break }
+  }
+
+  queue.close(timing_queue)
+}
+
+fn check_timing(min_duration: Duration) {
+  var timeline = timing.Timeline.new()
+  while queue.pop(timing_queue) is :ok(cue) {
+    timed = Timed { cue, timing: timeline.check(cue.span, min_duration) }
+    if not queue.put(speed_queue, timed) { break }
+  }
+
+  queue.close(speed_queue)
+}
+
+fn check_speed(limit: speed.Limit) {
+  while queue.pop(speed_queue) is :ok(Timed { cue, timing }) {
+    paced = Paced { cue, timing, too_fast: speed.check(cue, limit) }
+    if not queue.put(wording_queue, paced) { break }
+  }
+
+  queue.close(wording_queue)
+}
+
+fn check_wording(language: Str, config: Config) {
+  while queue.pop(wording_queue) is :ok(Paced { cue, timing, too_fast }) {
+    checked = Checked { cue, timing, too_fast, wording: config.glossary.check(language, cue.text) }
+    if not queue.put(report_queue, checked) { break }
+  }
+
+  queue.close(report_queue)
+}
+
+fn print_report(track: Track) -> Tally {
+  var tally = Tally { cue_count: track.cues.size }
+  while queue.pop(report_queue) is :ok(checked) {
     if checked.line(track.language) is some(line) { io.write_stdout(line) }
     tally.add(checked.verdict())
   }
