@@ -8,6 +8,7 @@ import settings
 import system
 import tasks
 import ./cues { Cue }
+import ./gates { AllGates, Gates }
 import ./glossary
 import ./pipeline
 import ./report
@@ -23,6 +24,7 @@ data Options {
   timeout: PositiveDuration = 2s,          // how long to wait for each call to the glossary
   attempts: glossary.Attempts = 3,         // how many times to ask the glossary about a cue
   queue_size: pipeline.Count = 4,          // how many cues each queue holds
+  calls: pipeline.Count = 4,               // how many glossary calls each language makes at once
 }
   where not languages.is_empty(), "--language is needed",
     Set.of(languages.map(language => language.0)).size == languages.size,
@@ -68,10 +70,13 @@ fn run(options: Options) -> u8 {
     min_duration: options.min_duration,
     glossary: configured_glossary(options),
     queue_size: options.queue_size,
+    calls: options.calls,
   }
 
+  all_gates = AllGates.new(tracks.map(track => track.language), config.capacity())
+
   // The pool is quiet because the report says why a cue is unchecked.
-  tallies = with Http = client.new_pool(quiet: true) {
+  tallies = with Http = client.new_pool(quiet: true), Gates = take all_gates {
     tasks.map(tracks, track => pipeline.run(track, config)) catch e {
       fail Failure.lost_output("the report is incomplete: {e}")
     }

@@ -174,3 +174,49 @@ test "if nobody reads the report, every language stops" {
     expect process.stderr().starts_with("subcheck: the report is incomplete")
   })
 }
+
+test "findings are in cue order, though the glossary answers the first cue last" {
+  with_tool(() => {
+    write_file("en.srt", srt_file([
+      (0, 2000, "slow lazer"),
+      (1000, 3000, "B"),
+      (4000, 5000, "lazer"),
+    ]))
+    process = start_subcheck("-l en 17 en.srt")
+    wait(500ms)
+    expect Peers.asked.size == 3 and process.stdout() == ""
+    expect process.wait_for_exit(1s) == 1
+    expect process.stdout() == lines([
+      `en cue 1 at 00:00:00,000 failed: "lazer" should be "laser"`,
+      "en cue 2 at 00:00:01,000 failed: overlaps cue 1",
+      `en cue 3 at 00:00:04,000 failed: "lazer" should be "laser"`,
+      "en finished 3 cues: 0 passed, 3 failed, 0 unchecked",
+    ])
+  })
+}
+
+test "only a limited number of cues get past one that's stuck" {
+  with_tool(() => {
+    write_file("en.srt", well_timed(List.filled_by(40, index => if index == 0 {
+      "silent"
+    } else {
+      "A"
+    })))
+
+    process = start_subcheck("-l en 17 en.srt --queue-size 2 --calls 3")
+    wait(1s)
+    expect Peers.asked.size == 9
+    expect process.wait_for_exit(1m) == 3
+    expect process.stdout().ends_with("en finished 40 cues: 39 passed, 0 failed, 1 unchecked\n")
+  })
+}
+
+test "each language makes as many calls at once as the editor allows" {
+  with_tool(() => {
+    write_file("a.srt", well_timed(List.filled(10, "slow")))
+    process = start_subcheck("-l en 17 a.srt -l fr 17 a.srt --calls 3")
+    wait(500ms)
+    expect Peers.asked.map(asked => asked.language).sorted() == ["en", "en", "en", "fr", "fr", "fr"]
+    expect process.wait_for_exit(1m) == 0
+  })
+}

@@ -7,7 +7,9 @@
 import io
 import queue { Queue, Request, Response }
 import tasks
+import ./collator { Collator }
 import ./cues { Cue }
+import ./gates { Gates }
 import ./glossary { Glossary }
 import ./report { Checked, Tally }
 import ./speed
@@ -19,7 +21,11 @@ pub data Track { language: Text, limit: speed.Limit, cues: List<Cue> }
 pub type Count = Size where it >= 1
 
 // The settings that all languages share.
-pub data Config { min_duration: Duration, glossary: Glossary, queue_size: Count }
+pub data Config { min_duration: Duration, glossary: Glossary, queue_size: Count, calls: Count }
+
+// The most cues that a language has in its pipeline, which is enough to fill the queue before each
+// check and to make every call to the glossary.
+pub fn Config.capacity(self) -> Int { 3 * @queue_size + @calls }
 
 // A cue after the first check, and after the second.
 data Timed { cue: Cue, timing: timing.Findings }
@@ -43,7 +49,7 @@ pub fn run(track: Track, config: Config) -> Tally {
       ReportQueue = Queue<Checked>.new(config.queue_size) {
     (tally, _, _, _, _) = tasks.all(
       () => print_report(track),
-      () => check_wording(track.language, config),
+      () => check_wording(track, config),
       () => check_speed(track.limit),
       () => check_timing(config.min_duration),
       () => admit(track),
@@ -55,7 +61,7 @@ pub fn run(track: Track, config: Config) -> Tally {
 
 fn admit(track: Track) {
   for cue in track.cues {
-    if not queue.put(timing_queue, cue) { break }
+    if not gates.admit(track.language) or not queue.put(timing_queue, cue) { break }
   }
 
   queue.close(timing_queue)
@@ -80,20 +86,27 @@ fn check_speed(limit: speed.Limit) {
   queue.close(wording_queue)
 }
 
-fn check_wording(language: Str, config: Config) {
-  while queue.pop(wording_queue) is :ok(Paced { cue, timing, too_fast }) {
-    checked = Checked { cue, timing, too_fast, wording: config.glossary.check(language, cue.text) }
-    if not queue.put(report_queue, checked) { break }
-  }
+// Several tasks share this stage, so cues can leave it out of order.
+fn check_wording(track: Track, config: Config) {
+  tasks.each_index(min(config.calls, track.cues.size), _ => {
+    while queue.pop(wording_queue) is :ok(Paced { cue, timing, too_fast }) {
+      wording = config.glossary.check(track.language, cue.text)
+      if not queue.put(report_queue, Checked { cue, timing, too_fast, wording }) { break }
+    }
+  })
 
   queue.close(report_queue)
 }
 
 fn print_report(track: Track) -> Tally {
-  var tally = Tally { cue_count: track.cues.size }
-  while queue.pop(report_queue) is :ok(checked) {
-    if checked.line(track.language) is some(line) { io.write_stdout(line) }
-    tally.add(checked.verdict())
+  var collator = Collator.new(), tally = Tally { cue_count: track.cues.size }
+  while queue.pop(report_queue) is :ok(arrived) {
+    collator.add(arrived)
+    while collator.next() is some(checked) {
+      if checked.line(track.language) is some(line) { io.write_stdout(line) }
+      tally.add(checked.verdict())
+      Gates.mark_reported(track.language)
+    }
   }
 
   io.write_stdout(tally.line(track.language))
