@@ -1,12 +1,13 @@
 // subcheck --glossary URL --language CODE LIMIT FILE ...
 //
-// Checks a film's subtitles in several languages.
+// Checks a film's subtitles in several languages at once. src/pipeline.stet shows how.
 import cli
 import client
 import io
 import settings
 import system
 import tasks
+import ./commands
 import ./cues { Cue }
 import ./gates { AllGates, Gates }
 import ./glossary
@@ -15,7 +16,7 @@ import ./report
 import ./speed
 import ./srt
 
-// Checks a film's subtitles in several languages.
+// Checks a film's subtitles in several languages at once. To stop one, type: cancel CODE
 data Options {
   glossary: cli.Setting,  // the glossary service's address
   // a code, characters per second and an .srt file
@@ -77,7 +78,7 @@ fn run(options: Options) -> u8 {
 
   // The pool is quiet because the report says why a cue is unchecked.
   tallies = with Http = client.new_pool(quiet: true), Gates = take all_gates {
-    tasks.map(tracks, track => pipeline.run(track, config)) catch e {
+    commands.obey_during(() => tasks.map(tracks, track => pipeline.run(track, config))) catch e {
       fail Failure.lost_output("the report is incomplete: {e}")
     }
   }

@@ -220,3 +220,71 @@ test "each language makes as many calls at once as the editor allows" {
     expect process.wait_for_exit(1m) == 0
   })
 }
+
+// ## Canceling
+
+test "a canceled language finishes the cues in its pipeline, and the others carry on" {
+  with_tool(() => {
+    write_file("a.srt", well_timed(List.filled_by(12, index => if index == 5 {
+      "slow lazer"
+    } else {
+      "slow"
+    })))
+
+    process = start_subcheck("-l en 17 a.srt -l fr 17 a.srt --queue-size 1 --calls 1")
+
+    // Two cues have come out, and four more are in the pipeline.
+    wait(2500ms)
+    process.type_text("cancel fr\n")
+    expect process.wait_for_exit(1m) == 3
+    expect process.stderr() == "subcheck: fr admits no more cues, after 6\n"
+    expect Peers.asked.count(asked => asked.language == "fr") == 6
+    expect report_on("fr", process.stdout()) == [
+      `fr cue 6 at 00:06:00,000 failed: "lazer" should be "laser"`,
+      "fr canceled before cue 7 at 00:07:00,000, after 6 of 12 cues: 5 passed, 1 failed, 0 unchecked",
+    ]
+    expect report_on("en", process.stdout()) == [
+      `en cue 6 at 00:06:00,000 failed: "lazer" should be "laser"`,
+      "en finished 12 cues: 11 passed, 1 failed, 0 unchecked",
+    ]
+  })
+}
+
+test "a cue in a canceled pipeline still gets its retries, and a cancel isn't success" {
+  with_tool(() => {
+    write_file("en.srt", well_timed(["busy", "B", "C", "D", "E"]))
+    process = start_subcheck("-l en 17 en.srt --queue-size 1 --calls 1")
+    wait(1s)
+    process.type_text("cancel en\ncancel en\n")
+    expect process.wait_for_exit(1m) == 3
+    expect process.stdout()
+      == "en canceled before cue 5 at 00:05:00,000, after 4 of 5 cues: 4 passed, 0 failed, 0 unchecked\n"
+  })
+}
+
+test "a cancel that comes after the last cue was admitted changes nothing" {
+  with_tool(() => {
+    write_file("en.srt", well_timed(["slow", "slow"]))
+    process = start_subcheck("-l en 17 en.srt")
+    wait(500ms)
+    process.type_text("cancel en\n")
+    expect process.wait_for_exit(1m) == 0
+    expect process.stdout() == "en finished 2 cues: 2 passed, 0 failed, 0 unchecked\n"
+  })
+}
+
+test "a mistyped command cancels nothing, and nor does the end of the input" {
+  with_tool(() => {
+    write_file("en.srt", well_timed(List.filled(20, "slow")))
+    process = start_subcheck("-l en 17 en.srt")
+    process.type_bytes(concat(["\ncancel\nstop en\ncancel eng\n", [0xff], "\n"]))
+    process.close_input()
+    expect process.wait_for_exit(1m) == 0
+    expect process.stderr() == lines([
+      "subcheck: the only command is: cancel CODE",
+      "subcheck: the only command is: cancel CODE",
+      "subcheck: eng isn't one of this run's languages",
+      "subcheck: the only command is: cancel CODE",
+    ])
+  })
+}

@@ -4,6 +4,9 @@
 //
 // A stage closes its output when its input ends, so the pipeline drains from the front. Languages
 // share no queue and no task, so one that's held up doesn't hold up another.
+//
+// Canceling a language only shuts its gate, which ends `admit` early. It cancels no task, so the
+// cues that are already in the pipeline get every check and every retry.
 import io
 import queue { Queue, Request, Response }
 import tasks
@@ -43,28 +46,43 @@ fn report_queue(take request: Request<Checked>) -> Response<Checked> { ReportQue
 
 // Prints the language's report as its cues are checked. It fails only if that can't be written.
 pub fn run(track: Track, config: Config) -> Tally {
+  (tally, admitted) = run_stages(track, config)
+
+  // If another language's report couldn't be written, the stages ended without draining.
+  if tasks.cancel_reason() is some(reason) { fail reason }
+  if tally.total() != admitted { panic("every cue that was admitted has been reported") }
+
+  io.write_stdout(tally.line(track.language, first_left_out: track.cues.get(admitted)))
+  tally
+}
+
+// Returns the verdicts, and how many cues were admitted.
+fn run_stages(track: Track, config: Config) -> (Tally, Size) {
   with TimingQueue = Queue<Cue>.new(config.queue_size),
       SpeedQueue = Queue<Timed>.new(config.queue_size),
       WordingQueue = Queue<Paced>.new(config.queue_size),
       ReportQueue = Queue<Checked>.new(config.queue_size) {
-    (tally, _, _, _, _) = tasks.all(
-      () => print_report(track),
+    (tally, _, _, _, admitted) = tasks.all(
+      () => print_findings(track),
       () => check_wording(track, config),
       () => check_speed(track.limit),
       () => check_timing(config.min_duration),
       () => admit(track),
     )
 
-    tally
+    (tally, admitted)
   }
 }
 
-fn admit(track: Track) {
+fn admit(track: Track) -> Size {
+  var admitted: Size = 0
   for cue in track.cues {
     if not gates.admit(track.language) or not queue.put(timing_queue, cue) { break }
+    admitted += 1
   }
 
   queue.close(timing_queue)
+  admitted
 }
 
 fn check_timing(min_duration: Duration) {
@@ -98,7 +116,7 @@ fn check_wording(track: Track, config: Config) {
   queue.close(report_queue)
 }
 
-fn print_report(track: Track) -> Tally {
+fn print_findings(track: Track) -> Tally {
   var collator = Collator.new(), tally = Tally { cue_count: track.cues.size }
   while queue.pop(report_queue) is :ok(arrived) {
     collator.add(arrived)
@@ -109,6 +127,5 @@ fn print_report(track: Track) -> Tally {
     }
   }
 
-  io.write_stdout(tally.line(track.language))
   tally
 }

@@ -36,9 +36,10 @@ pub fn Checked.line(self, language: Str) -> Text? {
 
   // The glossary's words mustn't be able to add a line to the report, or to control a terminal.
   findings = printf.replace_control_chars(@findings().join("; "))
-  start = cues.time_text(@cue.span.start)
-  "{language} cue {@cue.number} at {start} {verdict.name}: {findings}\n"
+  "{language} {place(@cue)} {verdict.name}: {findings}\n"
 }
+
+fn place(cue: Cue) -> Text { "cue {cue.number} at {cues.time_text(cue.span.start)}" }
 
 fn Checked.findings(self) -> List<Text> {
   var findings = List<Text>()
@@ -83,9 +84,14 @@ pub fn Tally.add(edit self, verdict: Verdict) {
   }
 }
 
-pub fn Tally.line(self, language: Str) -> Text {
+pub fn Tally.total(self) -> Int { @passed + @failed + @unchecked }
+
+// `first_left_out` is the cue that a canceled language stopped before.
+pub fn Tally.line(self, language: Str, first_left_out: read Cue?) -> Text {
+  all_cues = @cue_count.with_noun("cue", "cues")
   counts = "{@passed} passed, {@failed} failed, {@unchecked} unchecked"
-  "{language} finished {@cue_count.with_noun("cue", "cues")}: {counts}\n"
+  cue = first_left_out else return "{language} finished {all_cues}: {counts}\n"
+  "{language} canceled before {place(cue)}, after {@total()} of {all_cues}: {counts}\n"
 }
 
 // Returns 0 if every cue passed, 1 if every cue was checked and some failed, and otherwise 3.
