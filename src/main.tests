@@ -1,8 +1,10 @@
 // These tests run the real main on a simulated machine.
+import sim
 import server/scenarios {
   Behavior, CommandResult, HostProcess, start_command, wait, Peers, peer_address, run_command,
   set_peer, set_peer_behavior, write_file,
 }
+import ./model
 import ./scene { FakeGlossary, lines, report_on, srt_file, well_timed }
 
 with scenarios
@@ -286,5 +288,84 @@ test "a mistyped command cancels nothing, and nor does the end of the input" {
       "subcheck: eng isn't one of this run's languages",
       "subcheck: the only command is: cancel CODE",
     ])
+  })
+}
+
+// ## Generated runs
+
+type Few = Int where 1 <= it <= 3
+
+// How many cues the language had admitted when it was canceled, as the program told the editor.
+fn admitted_at_cancel(stderr: Str) -> Int? { (try stderr.words().last()).to_int() }
+
+test "whenever one language is canceled, both reports match the model" (
+  english: model.Samples,
+  french: model.Samples,
+  queue_size: Few,
+  calls: Few,
+  cancel_after: u8,
+) {
+  set_time_limit(120s)
+  with_tool(() => {
+    write_file("en.srt", model.file(english))
+    write_file("fr.srt", model.file(french))
+    process =
+      start_subcheck("-l en 10 en.srt -l fr 10 fr.srt --queue-size {queue_size} --calls {calls}")
+    wait(25ms * Int(cancel_after))
+    process.type_text("cancel fr\n")
+    exit_code = process.wait_for_exit(10m)
+
+    // There's no reply to the cancel if the run had already ended.
+    admitted = admitted_at_cancel(process.stderr()) else french.size
+    expected = model.report("en", english, english.size) + model.report("fr", french, admitted)
+    expect report_on("en", process.stdout()) + report_on("fr", process.stdout()) == expected
+    expect process.stdout().lines().size == expected.size
+
+    is_complete = admitted == french.size and not expected.any(line => line.contains("unchecked:"))
+    expect exit_code == if not is_complete { 3 } else if expected.size > 2 { 1 } else { 0 }
+  })
+}
+
+// Checks a report on cues "1 lazer", "2", "3 lazer" and so on, whichever calls were lost.
+fn expect_honest_report(language: Str, output: Str, admitted: Int) {
+  var report = report_on(language, output), passed = 0, failed = 0, unchecked = 0
+  for number in 1..=admitted {
+    place = "{language} cue {number} at 00:0{number}:00,000"
+    if report[0].starts_with("{place} unchecked: ") {
+      unchecked += 1
+      report.remove(0)
+    } else if number % 2 == 1 {
+      expect report.remove(0) == "{place} failed: \"lazer\" should be \"laser\""
+      failed += 1
+    } else {
+      expect Peers.asked.any(asked => asked.language == language and asked.text == "{number}")
+      passed += 1
+    }
+  }
+
+  expect report.size == 1
+  expect report[0].ends_with(": {passed} passed, {failed} failed, {unchecked} unchecked")
+}
+
+test "whatever goes wrong with the calls, each admitted cue is reported honestly and in order" {
+  set_time_limit(120s)
+  with_tool(() => {
+    texts =
+      List.filled_by(8, index => if index % 2 == 0 { "{index + 1} lazer" } else { "{index + 1}" })
+    write_file("a.srt", well_timed(texts.map(text => text[..])))
+    _ = peer_address("glossary")
+    set_peer("glossary", :flaky(40))
+
+    process = simulate(only: [], () => {
+      started =
+        start_subcheck("-l en 17 a.srt -l fr 17 a.srt --queue-size 1 --calls 2 --attempts 2")
+      wait(1ms * Sim.below(300))
+      started.type_text("cancel fr\n")
+      expect started.wait_for_exit(10m) is not none
+      started
+    })
+
+    expect_honest_report("en", process.stdout(), 8)
+    expect_honest_report("fr", process.stdout(), admitted_at_cancel(process.stderr()) else 8)
   })
 }
