@@ -87,9 +87,18 @@ fn without_tags(line: Str) -> Text {
 // Returns what follows the tag that `text` begins with, such as <i>, </font> or {\an8}. Other
 // brackets are text that the viewer has to read.
 fn after_tag(text: Str) -> Str? {
-  if text.starts_with(`{\`) { return text.cut('}').1 }
+  if text.starts_with(`{\`) { return after_closing(text[2..], ascii_set("\{\}"), '}') }
 
-  (tag, after) = (try text.strip_prefix("<")).cut('>')
-  name = tag.trim_prefix("/").cut(' ').0
-  if tag_names.any(known => name.equals_no_case_ascii(known)) { after } else { none }
+  inside = (try text.strip_prefix("<")).trim_prefix("/")
+  name = inside[..try inside.find_in(ascii_set(" <>"))]
+  if not tag_names.any(known => name.equals_no_case_ascii(known)) { return none }
+  after_closing(inside, ascii_set("<>"), '>')
+}
+
+// The search stops at the next bracket of either kind, or a line full of them would take minutes.
+fn after_closing(text: Str, brackets: AsciiSet, closing: u8) -> Str? {
+  from text
+
+  at = try text.find_in(brackets)
+  if text[at] == closing { text[at + 1..] } else { none }
 }

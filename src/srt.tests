@@ -48,3 +48,8 @@ test "a damaged file is refused at the line that's wrong" {
 test "a time reads back as it was written" (time: Time) {
   expect parse_time(cues.time_text(time)) == time
 }
+
+test "a long line of unclosed tags is read quickly, as text" {
+  line = each("<", "<i x", `{\`).repeat(200_000)
+  expect without_tags(line).size == line.size
+}
