@@ -21,7 +21,7 @@ import ./timing
 // One language's subtitles.
 pub data Track { language: Text, limit: speed.Limit, cues: List<Cue> }
 
-pub type Count = Size where it >= 1
+pub type Count = u32 where it >= 1
 
 // The settings that all languages share.
 pub data Config { min_duration: Duration, glossary: Glossary, queue_size: Count, calls: Count }
@@ -106,7 +106,7 @@ fn check_speed(limit: speed.Limit) {
 
 // Several tasks share this stage, so cues can leave it out of order.
 fn check_wording(track: Track, config: Config) {
-  tasks.each_index(min(config.calls, track.cues.size), _ => {
+  tasks.each_index(min(Int(config.calls), track.cues.size), _ => {
     while queue.pop(wording_queue) is :ok(Paced { cue, timing, too_fast }) {
       wording = config.glossary.check(track.language, cue.text)
       if not queue.put(report_queue, Checked { cue, timing, too_fast, wording }) { break }

@@ -88,7 +88,7 @@ pub fn Tally.total(self) -> Int { @passed + @failed + @unchecked }
 
 // `first_left_out` is the cue that a canceled language stopped before.
 pub fn Tally.line(self, language: Str, first_left_out: read Cue?) -> Text {
-  all_cues = @cue_count.with_noun("cue", "cues")
+  all_cues = if @cue_count == 1 { "1 cue" } else { "{@cue_count} cues" }
   counts = "{@passed} passed, {@failed} failed, {@unchecked} unchecked"
   cue = first_left_out else return "{language} finished {all_cues}: {counts}\n"
   "{language} canceled before {place(cue)}, after {@total()} of {all_cues}: {counts}\n"
