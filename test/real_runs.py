@@ -1,0 +1,100 @@
+#!/usr/bin/env python3
+"""Runs the built program, $PROGRAM, against the demo's glossary over real connections."""
+import os
+import subprocess
+import sys
+import threading
+from pathlib import Path
+
+DEMO = Path(__file__).resolve().parent.parent / "demo"
+sys.dont_write_bytecode = True
+sys.path.insert(0, str(DEMO))
+import glossary
+
+arrived = threading.Semaphore(0)
+may_answer = threading.Event()
+
+
+class HoldingHandler(glossary.Handler):
+    """Holds each reply until the test lets it go, so that a cancel comes at a known point."""
+
+    def reply(self, status, value):
+        arrived.release()
+        may_answer.wait(60)
+        super().reply(status, value)
+
+
+def start(*arguments):
+    command = [os.environ["PROGRAM"], "--glossary", os.environ["URL"], "--timeout", "60s"]
+    pipe = subprocess.PIPE
+    return subprocess.Popen([*command, *arguments], stdin=pipe, stdout=pipe, stderr=pipe, text=True)
+
+
+def expect_reports(process, exit_code, expected):
+    """`expected` has each language's lines in order, with the languages in alphabetical order."""
+    output, errors = process.communicate(timeout=120)
+    lines = sorted(output.splitlines(), key=lambda line: line.split()[0])
+    assert lines == expected, output
+    assert (process.returncode, errors) == (exit_code, ""), (process.returncode, errors)
+
+
+def time_text(seconds):
+    return f"{seconds // 3600:02}:{seconds // 60 % 60:02}:{seconds % 60:02},000"
+
+
+def write_film(name, cue_count):
+    """Cue n lasts from second n to the next. Every hundredth has a term that's wrong in English."""
+    with open(name, "w") as file:
+        for n in range(1, cue_count + 1):
+            text = "A light house." if n % 100 == 0 else "Hello."
+            file.write(f"{n}\n{time_text(n)} --> {time_text(n + 1)}\n{text}\n\n")
+
+
+def test_cancel():
+    write_film("short.srt", 50)
+    process = start("-l", "en", "17", "short.srt", "-l", "fr", "17", "short.srt")
+    for _ in range(8):  # Each language makes four calls at once.
+        assert arrived.acquire(timeout=60)
+
+    process.stdin.write("cancel fr\n")
+    process.stdin.flush()
+    reply = process.stderr.readline()
+    assert reply == "subcheck: fr admits no more cues, after 16\n", reply
+
+    may_answer.set()
+    expect_reports(process, 3, [
+        "en finished 50 cues: 50 passed, 0 failed, 0 unchecked",
+        "fr canceled before cue 17 at 00:00:17,000, after 16 of 50 cues: "
+        "16 passed, 0 failed, 0 unchecked",
+    ])
+
+
+def test_demo():
+    expect_reports(start("-l", "en", "17", DEMO / "en.srt", "-l", "fr", "18.5", DEMO / "fr.srt"), 1, [
+        'en cue 2 at 00:00:03,200 failed: overlaps cue 1; "light house" should be "lighthouse"',
+        "en cue 3 at 00:00:07,000 failed: too brief to see at 400 ms",
+        "en finished 4 cues: 2 passed, 2 failed, 0 unchecked",
+        'fr cue 1 at 00:00:01,000 failed: "e-mail" should be "courriel"',
+        "fr cue 4 at 00:00:08,000 failed: too fast at 19.5 characters a second (limit 18.5)",
+        "fr finished 4 cues: 2 passed, 2 failed, 0 unchecked",
+    ])
+
+
+def test_long_film():
+    write_film("long.srt", 10_000)
+    findings = [
+        f'en cue {n} at {time_text(n)} failed: "light house" should be "lighthouse"'
+        for n in range(100, 10_001, 100)
+    ]
+    expect_reports(start("-l", "en", "17", "long.srt", "-l", "fr", "17", "long.srt"), 1, [
+        *findings,
+        "en finished 10000 cues: 9900 passed, 100 failed, 0 unchecked",
+        "fr finished 10000 cues: 10000 passed, 0 failed, 0 unchecked",
+    ])
+
+
+server = glossary.Server(("127.0.0.1", int(os.environ["PORT"])), HoldingHandler)
+threading.Thread(target=server.serve_forever, daemon=True).start()
+test_cancel()  # This comes first, since it lets the glossary's replies go.
+test_demo()
+test_long_film()
