@@ -14,3 +14,16 @@
 5. Canceling one language, or its glossary calls going wrong, changes nothing in another's report.
 6. However slow the glossary is, only a limited number of cues are in the pipeline, and the run ends.
 7. The run reports success only if every cue of every language passed.
+
+## Other rules that a user would notice
+- A cue's number in the report is its position in the file, whatever number the file gives it.
+- Every file is read before any check starts. One that's missing, malformed, not UTF-8 or without cues stops the whole run, and so does a language that's given twice.
+- A cue may start at the very millisecond when another ends. If it overlaps several, the finding names the nearest one before it in the file.
+- A cue that ends when or before it starts is a timing fault and not a malformed file. It overlaps nothing, and any text in it is also too fast to read.
+- A character is what a viewer sees as one. Spaces and punctuation count. Line breaks, spaces at the ends of a line, invisible marks and the tags `<b>`, `<i>`, `<s>`, `<u>`, `<font>` and `{\…}` don't.
+- A limit may have one decimal place. A cue that's exactly at it passes, and a reported speed is rounded up.
+- The glossary is asked about every cue, even one that has already failed another check.
+- The wait before a retry starts at up to 200 ms and doubles. Retry-After is obeyed, but no wait is over 30 s.
+- A cancel has to spell the language's code exactly. It's acknowledged on standard error, as is a command that isn't understood. The end of standard input cancels nothing.
+- Cues in a canceled pipeline keep all their retries. If the last cue was already admitted, the language is reported as finished.
+- Ctrl-C ends the whole run at once, with no summaries.
