@@ -9,7 +9,7 @@
 ## Rules that must always hold
 1. A cue passes only if timing, reading speed and the glossary all passed it. One that the glossary never answered for is marked unchecked.
 2. No overlap, no cue too brief to see and no cue too fast to read gets through, and a good cue isn't blamed for one.
-3. A language's findings come out in cue order, and every cue that entered the pipeline is accounted for exactly once.
+3. A language's findings come out in cue order, and every cue that entered the pipeline is accounted for exactly once. Unless I cancel it, that's every cue in its file.
 4. Once I cancel a language, none of its cues enters the pipeline. Those already in it are finished, and I'm told where it stopped.
 5. Canceling one language, or its glossary calls going wrong, changes nothing in another's report.
 6. However slow the glossary is, only a limited number of cues are in the pipeline, and the run ends.
@@ -18,6 +18,8 @@
 ## Other rules that a user would notice
 - A cue's number in the report is its position in the file, whatever number the file gives it.
 - Every file is read before any check starts. One that's missing, malformed, not UTF-8 or without cues stops the whole run, and so does a language that's given twice.
+- A line of text that looks like a cue's times, even mistyped ones, makes the file malformed, since a blank line is probably missing. A well-formed time or `-->` looks like that if there's any other sign with it. So do three lesser signs: a bare number on the line before, another arrow such as `->`, or a time such as 0:00:02.
+- Only settings such as `X1:40` may follow a cue's end time on its line. They're ignored.
 - A cue may start at the very millisecond when another ends. If it overlaps several, the finding names the nearest one before it in the file.
 - A cue that ends when or before it starts is a timing fault and not a malformed file. It overlaps nothing, and any text in it is also too fast to read.
 - A character is what a viewer sees as one. Spaces and punctuation count. Line breaks, spaces at the ends of a line, invisible marks and the tags `<b>`, `<i>`, `<s>`, `<u>`, `<font>` and `{\…}` don't.

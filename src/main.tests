@@ -50,6 +50,16 @@ test "a file that can't be read is refused" {
   })
 }
 
+test "a cue that's hidden by two typing mistakes stops the run, and isn't passed as text" {
+  with_tool(() => {
+    write_file(
+      "en.srt",
+      "1\n00:00:01,000 --> 00:00:03,000\nHello\n2\n00:00:02,000 -> 00:00:02,100\nHi\n",
+    )
+    expect subcheck("-l en 99 en.srt") == refusal("en.srt:5: expected a blank line before this cue")
+  })
+}
+
 test "overlaps and brief cues are reported" {
   with_tool(() => {
     write_file("en.srt", srt_file([

@@ -13,6 +13,8 @@ pub table Problem | message: Str {
 pub data Invalid { line_number: Int, problem: Problem }
 
 const tag_names: List<Text> = ["b", "i", "s", "u", "font"]
+const time_separators = ascii_set(":,.")
+const short_arrows: List<Text> = ["->", "- >", "=>", "–>", "—>", "→"]
 
 pub fn parse(file: Str) -> List<Cue> {
   lines = file.lines().map(line => unicode.trim(line))
@@ -38,26 +40,54 @@ fn parse_cue(lines: [Str], line_number: Int, number: Size) -> Cue {
     else fail Invalid { line_number: line_number + 1, problem: :no_times }
 
   // Otherwise the next cue would be taken for text, and its times would never be checked.
-  text_lines = lines[2..]
-  if text_lines.find_where(line => looks_like_times(line)) is some(at) {
-    fail Invalid { line_number: line_number + 2 + at, problem: :no_blank_line }
+  for at in 2..lines.size {
+    if looks_like_times(lines[at], previous: lines[at - 1]) {
+      fail Invalid { line_number: line_number + at, problem: :no_blank_line }
+    }
   }
 
-  Cue { number, span, text: text_lines.map(line => without_tags(line)).join("\n") }
+  Cue { number, span, text: lines[2..].map(line => without_tags(line)).join("\n") }
 }
 
-fn looks_like_times(line: Str) -> Bool {
-  line.split_text("-->").any(side => parse_time(side.trim()) is not none) and line.contains("-->")
+// Whether a line seems meant as a cue's times, even if they're mistyped. No one sign is enough,
+// since text may have a number, an arrow or a time of day.
+fn looks_like_times(line: Str, previous: Str) -> Bool {
+  number = if previous.parse_digits(10) is none { 0 } else { 1 }
+  arrow = if line.contains("-->") {
+    2
+  } else if short_arrows.any(it => line.contains(it)) {
+    1
+  } else {
+    0
+  }
+
+  figures = line.bytes.split_where(byte => not byte.is_digit() and not time_separators.has(byte))
+  number + arrow + figures.sum(figure => time_signs(figure.trim_chars(time_separators))) >= 3
 }
 
-// Anything after the end time, such as a position on the screen, is ignored.
+// A well-formed time counts twice, and one such as 0:00:02 counts once.
+fn time_signs(figure: [u8]) -> Int {
+  if figure.count(byte => time_separators.has(byte)) < 2 { return 0 }
+  if parse_time(figure.utf8_lossy()) is not none { 2 } else if figure.has(':') { 1 } else { 0 }
+}
+
+// Only settings may follow the end time. Anything else could be text or a cue that's never checked.
 fn parse_span(line: Str) -> Span? {
   (start, some(rest)) = line.cut_text("-->") else return none
-  Span { start: try parse_time(start.trim()), end: try parse_time(try rest.words().first()) }
+  words = rest.words().list()
+  end = try words.first()
+  if not words[1..].all(word => is_setting(word)) { return none }
+  Span { start: try parse_time(start.trim()), end: try parse_time(end) }
+}
+
+// A setting, such as X1:40 for a position on the screen, is ignored.
+fn is_setting(word: Str) -> Bool {
+  (name, some(value)) = word.cut(':') else return false
+  name.get(0) is some(first) and first.is_letter() and not value.is_empty()
 }
 
 fn parse_time(text: Str) -> Time? {
-  [hours, minutes, seconds, millis] = text.split_in(ascii_set(":,.")).list() else return none
+  [hours, minutes, seconds, millis] = text.split_in(time_separators).list() else return none
   whole_minutes = try parse_field(hours, 2, 99) * 60 + try parse_field(minutes, 2, 59)
   whole_seconds = whole_minutes * 60 + try parse_field(seconds, 2, 59)
   Time(whole_seconds * 1000 + try parse_field(millis, 3, 999))

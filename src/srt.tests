@@ -45,6 +45,61 @@ test "a damaged file is refused at the line that's wrong" {
   }
 }
 
+test "a cue that lacks its blank line isn't taken for text, even if its times are mistyped" {
+  times = each(
+    "00:00:02,000 -> 00:00:02,100",
+    "00:00:02,000 -- > 00:00:02,100",
+    "00:00:02,000→00:00:02,100",
+    "00:00:02,000 00:00:02,100",
+    "00:00:02,000 to 00:00:02,100",
+    "0:00:02,000 --> 0:00:02,100",
+    "0:00:02.0 —> 0:00:02.1",
+    "00:02,000 --> 00:02,100",
+    "<i>00:00:02,000 --> 00:00:02,100</i>",
+  )
+  before = each("Hello\n2\n", "2\n", "Hello\n", "Hello 2 ", "Hello\r\r2\r", "")
+  expect parse("1\n00:00:01,000 --> 00:00:03,000\n{before}{times}\nHi\n") fails Invalid {
+    problem: :no_blank_line,
+    ..,
+  }
+}
+
+test "after a number, less is needed to show that a line is a cue's times" {
+  times = each("00:00:02,000", "0:00:02 - 0:00:03", "00:02 --> 00:03", "-->")
+  expect parse("1\n00:00:01,000 --> 00:00:03,000\nHello\n2\n{times}\nHi\n") fails Invalid {
+    line_number: 5,
+    problem: :no_blank_line,
+  }
+}
+
+test "text or a cue that has run into a line of times isn't dropped" {
+  rest = each(
+    " Hello",
+    " ANN: Hello",
+    "\rHello",
+    " 00:00:04,000",
+    " X1:40 2 00:00:02,000 --> 00:00:04,000",
+  )
+  expect parse("1\n00:00:01,000 --> 00:00:03,000{rest}\n") fails Invalid {
+    line_number: 2,
+    problem: :no_times,
+  }
+}
+
+test "text may have numbers, arrows and times of day" {
+  text = each(
+    "3\n2\n1",
+    "Exit --> left",
+    "12\nParis -> Lyon",
+    "12\n10:30:00",
+    "10:30 -> 11:00",
+    "From 10:30:00 to 11:00:00.",
+    "Lap: 00:01:23,456",
+    "1,000,000 --> 2,000,000",
+  )
+  expect parse("1\n00:00:01,000 --> 00:00:03,000\n{text}\n").map(cue => cue.text) == [text]
+}
+
 test "a time reads back as it was written" (time: Time) {
   expect parse_time(cues.time_text(time)) == time
 }
