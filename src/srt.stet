@@ -17,12 +17,45 @@ const time_separators = ascii_set(":,.")
 const short_arrows: List<Text> = ["->", "- >", "=>", "–>", "—>", "→"]
 
 pub fn parse(file: Str) -> List<Cue> {
-  lines = file.lines().map(line => unicode.trim(line))
+  claim succeeds == is_well_formed(trimmed_lines(file))
+  claim if succeeds { are_cues_of(result, trimmed_lines(file)) }
+
+  parse_lines(trimmed_lines(file))
+}
+
+fn trimmed_lines(file: Str) -> List<Str> { file.lines().map(line => unicode.trim(line)) }
+
+fn parse_lines(lines: [Str]) -> List<Cue> {
+  claim succeeds == is_well_formed(lines)
+  claim if succeeds { are_cues_of(result, lines) }
+
   var cues = List<Cue>(), first = 0
   while first < lines.size {
+    spec done = min(first, lines.size)
+
+    invariant first == 0 or first > lines.size or lines[first - 1].is_empty()
+    invariant are_cues_at(cues, lines, paragraph_starts(lines, done))
+    invariant every at in 0..done { is_line_allowed(lines, at) }
+
     size = lines[first..].find_where(line => line.is_empty()) else lines.size - first
+    prove if size > 0 {
+      starts_paragraph(lines, first) and paragraph_end(lines, first) == first + size
+    }
+
+    prove is_line_allowed(lines, first)
+      == (size == 0
+        or (size >= 2
+          and lines[first].parse_digits(10) is not none
+          and parse_span(lines[first + 1]) is not none))
+
     if size > 0 {
       cues.push(parse_cue(lines[first..first + size], first + 1, cues.size + 1))
+    }
+
+    spec next = min(first + size + 1, lines.size)
+    prove paragraph_starts(lines, next)
+        == paragraph_starts(lines, first) + if size > 0 { [first] } else { [] } by {
+      no_paragraph_starts(lines, first + 1, next)
     }
 
     first += size + 1
@@ -34,6 +67,15 @@ pub fn parse(file: Str) -> List<Cue> {
 
 // Edited files often skip or repeat numbers, so the cue gets `number` and not the file's own.
 fn parse_cue(lines: [Str], line_number: Int, number: Size) -> Cue {
+  claim succeeds
+    == (lines.size >= 2
+      and lines[0].parse_digits(10) is not none
+      and parse_span(lines[1]) is not none
+      and every at in 2..lines.size { not looks_like_times(lines[at], lines[at - 1]) })
+  claim if succeeds {
+    result.number == number and is_cue_of(result, lines, 0, lines.size)
+  }
+
   if lines[0].parse_digits(10) is none { fail Invalid { line_number, problem: :no_number } }
 
   span = parse_span(lines.get(1) else "")
@@ -46,23 +88,24 @@ fn parse_cue(lines: [Str], line_number: Int, number: Size) -> Cue {
     }
   }
 
-  Cue { number, span, text: lines[2..].map(line => without_tags(line)).join("\n") }
+  Cue { number, span, text: visible_text(lines[2..]) }
 }
+
+fn visible_text(lines: [Str]) -> Text { lines.map(line => without_tags(line)).join("\n") }
 
 // Whether a line seems meant as a cue's times, even if they're mistyped. No one sign is enough,
 // since text may have a number, an arrow or a time of day.
 fn looks_like_times(line: Str, previous: Str) -> Bool {
   number = if previous.parse_digits(10) is none { 0 } else { 1 }
-  arrow = if line.contains("-->") {
-    2
-  } else if short_arrows.any(it => line.contains(it)) {
-    1
-  } else {
-    0
-  }
-
   figures = line.bytes.split_where(byte => not byte.is_digit() and not time_separators.has(byte))
-  number + arrow + figures.sum(figure => time_signs(figure.trim_chars(time_separators))) >= 3
+  number + arrow_signs(line) + figures.sum(figure => time_signs(figure.trim_chars(time_separators)))
+    >= 3
+}
+
+// A proper arrow counts twice. A short one counts once, as does the start of one that's been split.
+fn arrow_signs(line: Str) -> Int {
+  if line.contains("-->") { return 2 }
+  if line.ends_with("-") or short_arrows.any(arrow => line.contains(arrow)) { 1 } else { 0 }
 }
 
 // A well-formed time counts twice, and one such as 0:00:02 counts once.
@@ -131,4 +174,68 @@ fn after_closing(text: Str, brackets: AsciiSet, closing: u8) -> Str? {
 
   at = try text.find_in(brackets)
   if text[at] == closing { text[at + 1..] } else { none }
+}
+
+// ## What the claims mean
+// A paragraph is a run of lines that aren't blank.
+
+spec fn starts_paragraph(lines: [Str], at: Int) -> Bool {
+  0 <= at < lines.size and not lines[at].is_empty() and (at == 0 or lines[at - 1].is_empty())
+}
+
+spec fn paragraph_starts(lines: [Str], end: Int) -> [Int] {
+  range_list(0, end).filter(at => starts_paragraph(lines, at))
+}
+
+spec fn paragraph_end(lines: [Str], start: Int) -> Int {
+  if not 0 <= start <= lines.size { return start }
+  start + (lines[start..].find_where(line => line.is_empty()) else lines.size - start)
+}
+
+spec fn is_well_formed(lines: [Str]) -> Bool {
+  paragraph_starts(lines, lines.size).size > 0
+    and every at in 0..lines.size { is_line_allowed(lines, at) }
+}
+
+// A paragraph begins with a number and then times, and none of its other lines looks like times.
+spec fn is_line_allowed(lines: [Str], at: Int) -> Bool {
+  if starts_paragraph(lines, at) {
+    lines[at].parse_digits(10) is not none
+      and at + 1 < lines.size
+      and not lines[at + 1].is_empty()
+      and parse_span(lines[at + 1]) is not none
+  } else if 1 <= at < lines.size
+      and not lines[at].is_empty()
+      and not starts_paragraph(lines, at - 1) {
+    not looks_like_times(lines[at], lines[at - 1])
+  } else {
+    true
+  }
+}
+
+// Each paragraph is one cue. They're in order and numbered from 1, which the collator relies on.
+spec fn are_cues_of(cues: [Cue], lines: [Str]) -> Bool {
+  are_cues_at(cues, lines, paragraph_starts(lines, lines.size))
+}
+
+spec fn are_cues_at(cues: [Cue], lines: [Str], starts: [Int]) -> Bool {
+  cues.size == starts.size and every index, cue in cues {
+    cue.number == index + 1
+      and is_cue_of(cue, lines, starts[index], paragraph_end(lines, starts[index]))
+  }
+}
+
+spec fn is_cue_of(cue: Cue, lines: [Str], start: Int, end: Int) -> Bool {
+  0 <= start
+    and start + 2 <= end <= lines.size
+    and parse_span(lines[start + 1]) == cue.span
+    and cue.text == visible_text(lines[start + 2..end])
+}
+
+proof fn no_paragraph_starts(lines: [Str], from: Int, end: Int) {
+  require 0 <= from <= end, every at in from..end { not starts_paragraph(lines, at) }
+  claim paragraph_starts(lines, end) == paragraph_starts(lines, from)
+  decreases end - from
+
+  if from < end { no_paragraph_starts(lines, from, end - 1) }
 }

@@ -49,6 +49,8 @@ test "a cue that lacks its blank line isn't taken for text, even if its times ar
   times = each(
     "00:00:02,000 -> 00:00:02,100",
     "00:00:02,000 -- > 00:00:02,100",
+    "00:00:02,000 -\n> 00:00:02,100",
+    "00:00:02,000 --\n00:00:02,100",
     "00:00:02,000→00:00:02,100",
     "00:00:02,000 00:00:02,100",
     "00:00:02,000 to 00:00:02,100",
@@ -61,6 +63,26 @@ test "a cue that lacks its blank line isn't taken for text, even if its times ar
   expect parse("1\n00:00:01,000 --> 00:00:03,000\n{before}{times}\nHi\n") fails Invalid {
     problem: :no_blank_line,
     ..,
+  }
+}
+
+// The claims rely on `looks_like_times`, and this doesn't. `before` is what's left of the blank
+// line and the number.
+test "with any one slip in its times, a cue is read or the file is refused" {
+  times = "00:00:02,000 --> 00:00:02,100"
+  for before in ["\n\n2\n", "\n2\n", "\n\n", "\n", " 2\n", "\n\n2 ", " 2 "] {
+    for at in 0..times.size {
+      for typed in ["", "0", "O", " ", ":", ";", "-", "\n", "，"] {
+        for replaced in [0, 1] {
+          mistyped = "{times[..at]}{typed}{times[at + replaced..]}"
+          found = parse("1\n00:00:01,000 --> 00:00:03,000\nHello{before}{mistyped}\nHi\n") catch _ {
+            continue
+          }
+
+          expect found.map(cue => cue.text) == ["Hello", "Hi"]
+        }
+      }
+    }
   }
 }
 
