@@ -12,6 +12,22 @@ pub data TooFast {
 }
 
 pub fn check(cue: Cue, limit: Limit) -> TooFast? {
+  spec tenths = character_count(cue.text) * 10
+  spec length_ms = cue.span.end - cue.span.start
+
+  // It's this cue's text that has to be read, in this cue's time, at this limit.
+  claim (result is none) == (tenths == 0 or tenths * 1000 <= limit.units * length_ms)
+
+  // The editor is shown that limit, and the least that would let the cue pass, if any would.
+  claim if result is some(too_fast) {
+    too_fast.limit == limit
+      and if too_fast.speed is some(speed) {
+        length_ms > 0 and (speed.units - 1) * length_ms < tenths * 1000 <= speed.units * length_ms
+      } else {
+        length_ms <= 0
+      }
+  }
+
   compare(character_count(cue.text), cue.span.length(), limit)
 }
 

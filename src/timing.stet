@@ -28,6 +28,15 @@ pub fn Timeline.check(edit self, span: Span, min_duration: Duration) -> Findings
       and is_shown((old @spans)[number - 1], max(span.start, (old @spans)[number - 1].start))
   }
 
+  // The cue that it names is the nearest: it shares the screen with none of those in between.
+  claim if result.overlaps is some(number) {
+    every index in number..(old @spans).size {
+      every moment: Int {
+        not (is_shown((old @spans)[index], moment) and is_shown(span, moment))
+      }
+    }
+  }
+
   // If it isn't blamed, there's no moment when it shares the screen with an earlier cue.
   claim if result.overlaps is none {
     every earlier in old @spans {
