@@ -48,6 +48,16 @@ fn Gate.cancel(edit self) {
 // ## The gates that the tasks share
 
 pub type AllGates { by_language: Map<Text, Gate> }
+  // No method, including one that's added later, can reopen a canceled language.
+  claim every method {
+    every language, gate in old @by_language {
+      if gate.is_canceled {
+        @by_language.get(language) is some(later)
+          and later.is_canceled
+          and later.admitted == gate.admitted
+      }
+    }
+  }
 
 pub shared port Gates = AllGates { try_admit, mark_reported, cancel }
 
@@ -56,16 +66,39 @@ const changed = tasks.Notify.new()
 pub fn AllGates.new(languages: [Text], capacity: Int) -> AllGates {
   require capacity >= 1
 
+  // Each language starts with an open, empty gate of its own, and there are no others.
+  claim every language in languages { result.by_language.get(language) == Gate { capacity } }
+  claim every language, _ in result.by_language { languages.has(language) }
+
   AllGates { by_language: Map.of(languages, language => (language, Gate { capacity })) }
 }
 
+spec fn are_others_unchanged(earlier: AllGates, later: AllGates, language: Str) -> Bool {
+  every other: Text {
+    other == language or later.by_language.get(other) == earlier.by_language.get(other)
+  }
+}
+
 fn AllGates.try_admit(edit self, language: Str) -> Admission? {
+  // Only this language's gate decides, and only it counts the cue.
+  claim (old @by_language).get(language) is some(gate)
+    and (result == :canceled) == gate.is_canceled
+    and (result == :admitted)
+      == (not gate.is_canceled and gate.admitted - gate.reported < gate.capacity)
+    and @by_language.get(language)
+      == Gate { ..gate, admitted: gate.admitted + if result == :admitted { 1 } else { 0 } }
+  claim are_others_unchanged(old self, self, language)
+
   edit gate = @by_language.get(language) else panic("every language has a gate")
   gate.admit()
 }
 
 // Makes room for another cue.
 pub fn AllGates.mark_reported(edit self, language: Str) {
+  claim (old @by_language).get(language) is some(gate)
+    and @by_language.get(language) == Gate { ..gate, reported: gate.reported + 1 }
+  claim are_others_unchanged(old self, self, language)
+
   edit gate = @by_language.get(language) else panic("every language has a gate")
   gate.mark_reported()
   changed.wake_all()
@@ -73,16 +106,13 @@ pub fn AllGates.mark_reported(edit self, language: Str) {
 
 // Returns how many cues the language has admitted, or none if there's no such language.
 pub fn AllGates.cancel(edit self, language: Str) -> Size? {
-  claim if (old @by_language).has(language) {
-    @by_language.get(language) is some(gate) and gate.is_canceled and result == gate.admitted
+  claim if (old @by_language).get(language) is some(gate) {
+    @by_language.get(language) == Gate { ..gate, is_canceled: true } and result == gate.admitted
   } else {
-    result is none
+    result is none and not @by_language.has(language)
   }
 
-  // The other languages aren't disturbed.
-  claim every other: Text {
-    other == language or @by_language.get(other) == (old @by_language).get(other)
-  }
+  claim are_others_unchanged(old self, self, language)
 
   edit gate = @by_language.get(language) else return none
   gate.cancel()
@@ -93,5 +123,7 @@ pub fn AllGates.cancel(edit self, language: Str) -> Size? {
 // Waits for room in the language's pipeline, and counts one more cue as in it. Returns false if the
 // language is canceled, or the whole run is ending.
 pub fn admit(language: Str) -> Bool {
+  claim before Gates.try_admit(asked) { asked == language }
+
   changed.wait_for_item(() => Gates.try_admit(language)) is :ok(:admitted)
 }
