@@ -30,12 +30,33 @@ pub fn at(url: Url, timeout: Duration, attempts: Attempts) -> Glossary {
 }
 
 pub fn Glossary.check(self, language: Str, text: Str) -> Answer {
+  // Every call asks about this text in this language.
+  claim before web.Client.send(api, path, request) {
+    api == @api
+      and path == "/check"
+      and request.method == "POST"
+      and request.body is :json(body)
+      and json.spells(body.bytes, Question { language, text })
+  }
+
   // An answer is never made up. It's what the service said, in a response with status 200.
   claim if result is :answered(terms) {
     any web.Client.send(_, _, _) returned :response(response) {
       response.status == 200 and terms_in(response.body) == terms
     }
   }
+
+  // Nor is one thrown away.
+  claim if result is :unanswered(_) {
+    every web.Client.send(_, _, _) returned sent {
+      not (sent is :response(response)
+        and response.status == 200
+        and terms_in(response.body) is not none)
+    }
+  }
+
+  // The service is always asked, but no more often than the editor allows.
+  claim 1 <= web.Client.send.calls.size <= @attempts
 
   question = json.encode(Question { language, text })
   var retries = backoff.Backoff.new(@attempts, first_retry_delay, max_retry_delay)
@@ -64,7 +85,12 @@ fn Glossary.ask(self, question: Str) -> List<Term> {
   terms_in(response.body) else fail CallFailure { reason: "unreadable reply" }
 }
 
-fn terms_in(body: [u8]) -> List<Term>? { json.try_decode<Reply>(try body.utf8())?.unapproved }
+fn terms_in(body: [u8]) -> List<Term>? {
+  // The terms are those of a whole JSON reply that lists them.
+  claim if result is some(unapproved) { json.means(body, Reply { unapproved }) }
+
+  json.try_decode<Reply>(try body.utf8())?.unapproved
+}
 
 // Any other status refuses the question itself, so asking again would get the same.
 fn is_temporary(status: u16) -> Bool { status is 408 | 429 | 500..=599 }

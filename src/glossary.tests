@@ -16,6 +16,19 @@ test "the service's terms are passed on" {
   expect check_with([web.reply(200, body)]) == (:answered(terms), 1)
 }
 
+test "the question has the cue's text and language, as README.md spells them" {
+  var http = web.FakeHttp { replies: [web.reply(500), web.reply(200, approval)] }
+  with Http = edit http {
+    _ = at("https://glossary.example/v1", 2s, 3).check("fr", "\"Où\"\n?")
+  }
+
+  expect http.sent.size == 2
+  for request in http.sent {
+    expect request.url == "https://glossary.example/v1/check"
+    expect request.body == `{"language":"fr","text":"\"Où\"\n?"}`.bytes
+  }
+}
+
 test "a slow or failed call is retried" {
   failure = each(
     web.SendResult.timed_out,
