@@ -51,7 +51,7 @@ The service responds with status 200 and the terms that aren't approved. `approv
 
     {"unapproved": [{"term": "e-mail", "approved": "courriel"}]}
 
-A timeout, a broken connection, an unreadable reply and the statuses 408, 429 and 5xx are retried. Any other status, such as a 404 for an unknown language, leaves the cue unchecked at once.
+A timeout, which covers the whole reply, a broken connection, an unreadable reply and the statuses 408, 429 and 5xx are retried. Any other status, such as a 404 for an unknown language, leaves the cue unchecked at once.
 
 ## What's proved, and what's tested
 These are proved, each of the module that decides it:

@@ -72,7 +72,7 @@ pub fn Glossary.check(self, language: Str, text: Str) -> Answer {
 
 fn Glossary.ask(self, question: Str) -> List<Term> {
   sent = @api.send("/check", web.Request { method: "POST", body: :json(question), effect: :reads })
-  :response(response) = sent else fail CallFailure { reason: sent.describe() }
+  :response(response) = sent else fail broken_call(sent)
 
   if response.status != 200 {
     fail CallFailure {
@@ -83,6 +83,22 @@ fn Glossary.ask(self, question: Str) -> List<Term> {
   }
 
   terms_in(response.body) else fail CallFailure { reason: "unreadable reply" }
+}
+
+// The client's own words for a timeout name its default and its settings, which aren't the
+// editor's.
+fn broken_call(sent: web.SendResult) -> CallFailure {
+  if sent.status() is some(status) and status != 200 {
+    return CallFailure { reason: "status {status}", may_retry: is_temporary(status) }
+  }
+
+  reason = match sent {
+    :truncated(_, :timed_out | :stalled | :out_of_time) => "the reply didn't finish in time"
+    :not_sent(:timed_out) => "no connection in time"
+    else => sent.describe()
+  }
+
+  CallFailure { reason }
 }
 
 fn terms_in(body: [u8]) -> List<Term>? {

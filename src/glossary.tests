@@ -32,9 +32,14 @@ test "the question has the cue's text and language, as README.md spells them" {
 test "a slow or failed call is retried" {
   failure = each(
     web.SendResult.timed_out,
+    web.SendResult.truncated(200, :timed_out),
+    web.SendResult.truncated(200, :ended_early),
+    web.SendResult.truncated(503, :timed_out),
+    web.SendResult.lost(:no_response),
     web.reply(408),
     web.reply(429),
     web.reply(500),
+    web.reply(599),
     web.reply(200, "<html>"),
   )
   expect check_with([failure, failure, web.reply(200, approval)]) == (:answered([]), 3)
@@ -56,4 +61,14 @@ test "a reply that doesn't list the unapproved terms isn't approval" {
 test "a refusal isn't retried, whatever its body says" {
   status: u16 = each(202, 302, 400, 404)
   expect check_with([web.reply(status, approval)]) == (:unanswered("status {status}"), 1)
+}
+
+test "a refusal isn't retried, even if its body never finishes" {
+  expect check_with([:truncated(404, :timed_out)]) == (:unanswered("status 404"), 1)
+}
+
+test "the reason for a timeout doesn't name a default that isn't the editor's" {
+  stalled = web.SendResult.truncated(200, each(web.Truncation.timed_out, :stalled, :out_of_time))
+  expect broken_call(stalled).reason == "the reply didn't finish in time"
+  expect broken_call(:not_sent(:timed_out)).reason == "no connection in time"
 }

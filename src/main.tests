@@ -119,6 +119,33 @@ test "the editor chooses the timeout and the number of attempts" {
   })
 }
 
+test "a reply that starts but takes too long to finish times out, and is retried" {
+  with_tool(() => {
+    _ = peer_address("glossary")
+    set_peer_behavior("glossary", Behavior {
+      body: `{"unapproved":[]}`,
+      send_duration: each(1s, 1h),
+    })
+
+    process = start_subcheck("-l en 17 good.srt --timeout 500ms")
+    expect process.wait_for_exit(1500ms) is none
+    expect process.wait_for_exit(700ms) == 3
+    expect process.stdout() == lines([
+      "en cue 1 at 00:00:01,000 unchecked: no answer from the glossary (the reply didn't finish in time)",
+      "en finished 1 cue: 0 passed, 0 failed, 1 unchecked",
+    ])
+  })
+}
+
+test "by default a call has 2 seconds" {
+  with_tool(() => {
+    _ = peer_address("glossary")
+    (delay, exit_code) = each((1900ms, 0), (2100ms, 3))
+    set_peer("glossary", :slow(delay))
+    expect subcheck("-l en 17 good.srt").exit_code == exit_code
+  })
+}
+
 test "a request to wait is obeyed, but only for 30 seconds" {
   with_tool(() => {
     write_file("en.srt", well_timed(["busy"]))

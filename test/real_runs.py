@@ -1,5 +1,6 @@
 #!/usr/bin/env python3
 """Runs the built program, $PROGRAM, against the demo's glossary over real connections."""
+import contextlib
 import os
 import subprocess
 import sys
@@ -19,13 +20,27 @@ class HoldingHandler(glossary.Handler):
     """Holds each reply until the test lets it go, so that a cancel comes at a known point."""
 
     def reply(self, status, value):
+        if self.path == "/stall/check":
+            return self.stall()
+
         arrived.release()
         may_answer.wait(60)
         super().reply(status, value)
 
+    def stall(self):
+        """Sends all but the last byte of an approval, and waits for the caller to hang up."""
+        body = b'{"unapproved": []}\n'
+        self.send_response(200)
+        self.send_header("content-length", str(len(body)))
+        self.end_headers()
+        self.wfile.write(body[:-1])
+        self.close_connection = True
+        with contextlib.suppress(ConnectionError):
+            self.rfile.read(1)
 
-def start(*arguments):
-    command = [os.environ["PROGRAM"], "--glossary", os.environ["URL"], "--timeout", "60s"]
+
+def start(*arguments, path="", timeout="60s"):
+    command = [os.environ["PROGRAM"], "--glossary", os.environ["URL"] + path, "--timeout", timeout]
     pipe = subprocess.PIPE
     return subprocess.Popen([*command, *arguments], stdin=pipe, stdout=pipe, stderr=pipe, text=True)
 
@@ -80,6 +95,15 @@ def test_demo():
     ])
 
 
+def test_stalled_reply():
+    write_film("one.srt", 1)
+    expect_reports(start("-l", "en", "17", "one.srt", path="/stall", timeout="2s"), 3, [
+        "en cue 1 at 00:00:01,000 unchecked: "
+        "no answer from the glossary (the reply didn't finish in time)",
+        "en finished 1 cue: 0 passed, 0 failed, 1 unchecked",
+    ])
+
+
 def test_long_film():
     write_film("long.srt", 10_000)
     findings = [
@@ -97,4 +121,5 @@ server = glossary.Server(("127.0.0.1", int(os.environ["PORT"])), HoldingHandler)
 threading.Thread(target=server.serve_forever, daemon=True).start()
 test_cancel()  # This comes first, since it lets the glossary's replies go.
 test_demo()
+test_stalled_reply()
 test_long_film()
