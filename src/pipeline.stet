@@ -117,7 +117,7 @@ fn check_wording(track: Track, config: Config) {
 }
 
 fn print_findings(track: Track) -> Tally {
-  var collator = Collator.new(), tally = Tally { cue_count: track.cues.size }
+  var collator = Collator.new(), tally = Tally.new(track.cues.size)
   while queue.pop(report_queue) is :ok(arrived) {
     collator.add(arrived)
     while collator.next() is some(checked) {

@@ -31,17 +31,50 @@ pub fn Checked.verdict(self) -> Verdict {
 
 // Returns none for a cue that passed.
 pub fn Checked.line(self, language: Str) -> Text? {
+  claim (result is none) == (@verdict() is :passed)
+
+  // The line names the language, the cue and the verdict, and then has all of its findings.
+  claim if result is some(line) {
+    line == "{language} {place(@cue)} {@verdict().name}: {listed(@findings())}\n"
+  }
+
   verdict = @verdict()
   if verdict is :passed { return none }
+  "{language} {place(@cue)} {verdict.name}: {listed(@findings())}\n"
+}
 
+fn listed(findings: [Text]) -> Text {
   // The glossary's words mustn't be able to add a line to the report, or to control a terminal.
-  findings = printf.replace_control_chars(@findings().join("; "))
-  "{language} {place(@cue)} {verdict.name}: {findings}\n"
+  claim every byte in result.bytes { byte >= ' ' and byte != 127 }
+
+  // Nothing else is changed or left out.
+  claim result.chars.remaining()
+    == findings.join("; ").chars
+      .remaining()
+      .map(c => if c.is_unsafe_to_print() { '\u{fffd}' } else { c })
+
+  printf.replace_control_chars(findings.join("; "))
 }
 
 fn place(cue: Cue) -> Text { "cue {cue.number} at {cues.time_text(cue.span.start)}" }
 
 fn Checked.findings(self) -> List<Text> {
+  // Each fault is listed, whatever others the cue has.
+  claim if @timing.overlaps is some(number) { result.has("overlaps cue {number}") }
+  claim if @timing.is_too_brief { result.has(brevity_text(@cue.span.end - @cue.span.start)) }
+  claim if @too_fast is some(too_fast) { result.has(speed_text(too_fast)) }
+  claim match @wording {
+    :answered(unapproved) => every term in unapproved { result.has(term_text(term)) }
+    :unanswered(reason) => result.has("no answer from the glossary ({reason})")
+  }
+
+  // Nothing else is, and no cue is held back without a reason.
+  claim result.size
+    == [@timing.overlaps is not none, @timing.is_too_brief, @too_fast is not none].count(
+      is_fault => is_fault
+    ) + if @wording is :answered(unapproved) { unapproved.size } else { 1 }
+  claim result.is_empty() == (@verdict() is :passed)
+
   var findings = List<Text>()
   if @timing.overlaps is some(number) { findings.push("overlaps cue {number}") }
   if @timing.is_too_brief { findings.push(brevity_text(@cue.span.length())) }
@@ -69,9 +102,24 @@ fn term_text(term: glossary.Term) -> Text {
 }
 
 // The verdicts on one language's cues so far.
-pub data Tally { cue_count: Size, passed: Size = 0, failed: Size = 0, unchecked: Size = 0 }
+pub type Tally {
+  pub readonly cue_count: Size,
+  pub readonly passed: Size = 0,
+  pub readonly failed: Size = 0,
+  pub readonly unchecked: Size = 0,
+}
+  claim @passed + @failed + @unchecked <= @cue_count
+
+pub fn Tally.new(cue_count: Size) -> Tally {
+  claim result == Tally { cue_count, passed: 0, failed: 0, unchecked: 0 }
+
+  Tally { cue_count }
+}
 
 pub fn Tally.add(edit self, verdict: Verdict) {
+  // Only a bug could give a language more verdicts than it has cues.
+  require @total() < @cue_count
+
   claim @cue_count == old @cue_count
   claim @passed == old @passed + if verdict is :passed { 1 } else { 0 }
   claim @failed == old @failed + if verdict is :failed { 1 } else { 0 }
@@ -99,6 +147,16 @@ pub fn exit_code(tallies: [Tally]) -> u8 {
   claim (result == 0)
     == every tally in tallies { tally.passed == tally.cue_count and tally.failed == 0 }
 
+  // Failures are never all that's reported while a cue is unchecked, or was left out.
+  claim (result == 3) == any tally in tallies { not is_all_checked(tally) }
+  claim (result == 1)
+    == (tallies.all(tally => is_all_checked(tally)) and tallies.any(tally => tally.failed > 0))
+  claim result is 0 | 1 | 3
+
   if tallies.any(tally => tally.passed + tally.failed != tally.cue_count) { return 3 }
   if tallies.any(tally => tally.failed > 0) { 1 } else { 0 }
+}
+
+spec fn is_all_checked(tally: Tally) -> Bool {
+  tally.unchecked == 0 and tally.passed + tally.failed + tally.unchecked == tally.cue_count
 }
