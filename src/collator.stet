@@ -2,7 +2,7 @@
 import ./report { Checked }
 
 pub type Collator {
-  released: Size = 0,               // Cues 1 to `released` have come out.
+  pub readonly released: Size = 0,  // Cues 1 to `released` have come out.
   held: Map<Int, Checked> = Map(),  // The later cues that are ready, by number.
 }
   claim every number, checked in @held { checked.cue.number == number and number > @released }

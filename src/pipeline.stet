@@ -46,6 +46,9 @@ fn report_queue(take request: Request<Checked>) -> Response<Checked> { ReportQue
 
 // Prints the language's report as its cues are checked. It fails only if that can't be written.
 pub fn run(track: Track, config: Config) -> Tally {
+  // The exit code is judged against all of the file's cues, and not just those that were admitted.
+  claim if succeeds { result.cue_count == track.cues.size }
+
   (tally, admitted) = run_stages(track, config)
 
   // If another language's report couldn't be written, the stages ended without draining.
@@ -58,6 +61,11 @@ pub fn run(track: Track, config: Config) -> Tally {
 
 // Returns the verdicts, and how many cues were admitted.
 fn run_stages(track: Track, config: Config) -> (Tally, Size) {
+  // The checks get this language's settings.
+  claim before check_timing(min_duration) { min_duration == config.min_duration }
+  claim before check_speed(limit) { limit == track.limit }
+  claim before ask_glossary(language, _) { language == track.language }
+
   with TimingQueue = Queue<Cue>.new(config.queue_size),
       SpeedQueue = Queue<Timed>.new(config.queue_size),
       WordingQueue = Queue<Paced>.new(config.queue_size),
@@ -75,6 +83,17 @@ fn run_stages(track: Track, config: Config) -> (Tally, Size) {
 }
 
 fn admit(track: Track) -> Size {
+  // Each cue enters only when its own language's gate has just let one in.
+  claim before gates.admit(language) { language == track.language }
+  claim before queue.put<Cue>(_, _) {
+    last gates.admit(_) returned true and gates.admit.calls.size == queue.put.calls.size + 1
+  }
+
+  // The file's cues enter in order, with none skipped or repeated, until one is refused.
+  claim before queue.put<Cue>(_, cue) { track.cues.get(queue.put.calls.size) == cue }
+  claim queue.put returned false or result == queue.put.calls.size
+  claim result == track.cues.size or gates.admit returned false or queue.put returned false
+
   var admitted: Size = 0
   for cue in track.cues {
     if not gates.admit(track.language) or not queue.put(timing_queue, cue) { break }
@@ -85,7 +104,21 @@ fn admit(track: Track) -> Size {
   admitted
 }
 
+// Each check claims that it passes a cue on before it takes another, and that it adds its own
+// finding on that cue and changes nothing else.
+
 fn check_timing(min_duration: Duration) {
+  claim before queue.pop<Cue>(_) { queue.pop.calls.size == queue.put.calls.size }
+  claim before queue.put<Timed>(_, timed) {
+    last queue.pop<Cue>(_) returned :ok(cue)
+      and last timing.Timeline.check(_, span, minimum) returned found
+      and (span, minimum) == (cue.span, min_duration)
+      and timed == Timed { cue, timing: found }
+  }
+
+  // The timeline has every cue so far.
+  claim before timing.Timeline.check(earlier, _, _) { earlier.spans.size == queue.put.calls.size }
+
   var timeline = timing.Timeline.new()
   while queue.pop(timing_queue) is :ok(cue) {
     timed = Timed { cue, timing: timeline.check(cue.span, min_duration) }
@@ -96,6 +129,12 @@ fn check_timing(min_duration: Duration) {
 }
 
 fn check_speed(limit: speed.Limit) {
+  claim before queue.pop<Timed>(_) { queue.pop.calls.size == queue.put.calls.size }
+  claim before queue.put<Paced>(_, paced) {
+    last queue.pop<Timed>(_) returned :ok(Timed { cue, timing })
+      and paced == Paced { cue, timing, too_fast: speed.check(cue, limit) }
+  }
+
   while queue.pop(speed_queue) is :ok(Timed { cue, timing }) {
     paced = Paced { cue, timing, too_fast: speed.check(cue, limit) }
     if not queue.put(wording_queue, paced) { break }
@@ -106,21 +145,59 @@ fn check_speed(limit: speed.Limit) {
 
 // Several tasks share this stage, so cues can leave it out of order.
 fn check_wording(track: Track, config: Config) {
-  tasks.each_index(min(Int(config.calls), track.cues.size), _ => {
-    while queue.pop(wording_queue) is :ok(Paced { cue, timing, too_fast }) {
-      wording = config.glossary.check(track.language, cue.text)
-      if not queue.put(report_queue, Checked { cue, timing, too_fast, wording }) { break }
-    }
-  })
-
+  tasks.each_index(
+    min(Int(config.calls), track.cues.size),
+    _ => ask_glossary(track.language, config.glossary),
+  )
   queue.close(report_queue)
 }
 
+fn ask_glossary(language: Str, glossary: Glossary) {
+  claim before queue.pop<Paced>(_) { queue.pop.calls.size == queue.put.calls.size }
+  claim before queue.put<Checked>(_, checked) {
+    last queue.pop<Paced>(_) returned :ok(Paced { cue, timing, too_fast })
+      and last Glossary.check(_, asked_language, text) returned wording
+      and asked_language == language
+      and text == cue.text
+      and checked == Checked { cue, timing, too_fast, wording }
+  }
+
+  while queue.pop(wording_queue) is :ok(Paced { cue, timing, too_fast }) {
+    wording = glossary.check(language, cue.text)
+    if not queue.put(report_queue, Checked { cue, timing, too_fast, wording }) { break }
+  }
+}
+
 fn print_findings(track: Track) -> Tally {
+  // Cues are counted in order, each by its own verdict, and only once its line has been written.
+  claim before Tally.add(counted, verdict) {
+    last Collator.next(_) returned some(checked)
+      and checked.cue.number == counted.total() + 1
+      and verdict == checked.verdict()
+      and if checked.line(track.language) is some(line) {
+        last io.write_stdout(written) returned _ and written == line.bytes
+      }
+  }
+
+  // Nothing else is written, and no line is written twice.
+  claim if succeeds {
+    io.write_stdout.calls.size == result.failed + result.unchecked
+  }
+
+  // Room is made in this language's pipeline, and only for a cue that has left it.
+  claim before Gates.mark_reported(language) {
+    language == track.language and Gates.mark_reported.calls.size < Tally.add.calls.size
+  }
+
   var collator = Collator.new(), tally = Tally.new(track.cues.size)
   while queue.pop(report_queue) is :ok(arrived) {
+    invariant io.write_stdout.calls.size == tally.failed + tally.unchecked
+
     collator.add(arrived)
     while collator.next() is some(checked) {
+      invariant tally.total() == collator.released
+      invariant io.write_stdout.calls.size == tally.failed + tally.unchecked
+
       if checked.line(track.language) is some(line) { io.write_stdout(line) }
       tally.add(checked.verdict())
       Gates.mark_reported(track.language)
