@@ -45,6 +45,15 @@ type PositiveDuration = Duration where it > 0s, "has to be more than 0s"
 type Failure = bad_input(Text) | lost_output(Text)
 
 fn read_cues(file: cli.File) -> List<Cue> {
+  // The cues are all of those in the whole of this file.
+  claim if succeeds {
+    last io.read_text(path, _) returned text
+      and path == file.path()
+      and last srt.parse(parsed) returned cues
+      and parsed == text
+      and result == cues
+  }
+
   text = io.read_text(file.path()) catch e { fail Failure.bad_input(e.unquoted()) }
   srt.parse(text) catch e {
     fail Failure.bad_input("{file.text()}:{e.line_number}: {e.problem.message}")
@@ -60,6 +69,11 @@ fn configured_glossary(options: Options) -> glossary.Glossary {
 }
 
 fn run(options: Options) -> u8 {
+  // A pipeline gets all of a file's cues, just as they were read.
+  claim before pipeline.run(track, _) {
+    any read_cues(_) returned cues { track.cues == cues }
+  }
+
   // Every file is read first, so that a mistake in one is reported at once.
   tracks = options.languages.map(((language, limit, file)) => pipeline.Track {
     language,
