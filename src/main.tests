@@ -332,34 +332,135 @@ test "a mistyped command cancels nothing, and nor does the end of the input" {
 
 type Few = Int where 1 <= it <= 3
 
-// How many cues the language had admitted when it was canceled, as the program told the editor.
-fn admitted_at_cancel(stderr: Str) -> Int? { (try stderr.words().last()).to_int() }
+type Tracks = List<model.Track> where 1 <= it.size <= 3
+data Run { tracks: Tracks, shortest: model.Shortest, queue_size: Few, calls: Few }
 
-test "whenever one language is canceled, both reports match the model" (
-  english: model.Samples,
-  french: model.Samples,
-  queue_size: Few,
-  calls: Few,
-  cancel_after: u8,
+// A run has the first few of these. One is the start of another, to catch a loose match.
+table Code | text: Str {
+  japanese | "ja"
+  english  | "en"
+  british  | "en-GB"
+}
+
+// A cancel may be a repeat, or name a language that isn't in the run.
+data Cancel { code: Code, pause: u8 }
+type Cancels = List<Cancel> where it.size <= 4
+
+// How many cues the language had admitted when it was canceled, as the program told the editor.
+fn admitted_at_cancel(language: Str, stderr: Str) -> Int? {
+  reply = try stderr.lines().first_where(line => line.starts_with("subcheck: {language} admits"))
+  (try reply.words().last()).to_int()
+}
+
+fn questions_about(language: Str) -> List<Text> {
+  Peers.asked.filter(asked => asked.language == language).map(asked => asked.text).sorted()
+}
+
+fn Run.start(self) -> HostProcess {
+  var arguments = "--min-duration {@shortest * 500}ms --queue-size {@queue_size} --calls {@calls}"
+  for index, track in @tracks {
+    language = Code.all[index].text
+    write_file("{language}.srt", track.file())
+    arguments.add(" -l {language} {track.limit.text} {language}.srt")
+  }
+
+  start_subcheck(arguments)
+}
+
+// Returns how many cues each language should report on.
+fn Run.cancel(self, process: HostProcess, cancels: [Cancel]) -> List<Int> {
+  var admitted = @tracks.map(track => track.samples.size), replies = ""
+  for Cancel { code, pause } in cancels {
+    wait(25ms * Int(pause))
+    process.type_text("cancel {code.text}\n")
+
+    // The reply comes at once, but the simulated machine takes a moment to start and to read.
+    for _ in 0..25 {
+      if process.stderr() == replies and process.exit_code() is none { wait(2ms) }
+    }
+
+    // There's none if the run had already ended.
+    if process.exit_code() is not none and process.stderr() == replies { break }
+
+    if Int(code) < @tracks.size {
+      count = admitted_at_cancel(code.text, process.stderr()) else panic("no reply to the cancel")
+      replies.add("subcheck: {code.text} admits no more cues, after {count}\n")
+      admitted[Int(code)] = count
+
+      // The count is the program's own, so check it against what the glossary has seen.
+      expect count <= questions_about(code.text).size + 3 * @queue_size + @calls
+    } else {
+      replies.add("subcheck: {code.text} isn't one of this run's languages\n")
+    }
+  }
+
+  expect process.wait_for_exit(10m) is not none
+  expect process.stderr() == replies
+  admitted
+}
+
+// Returns how many cues each language admitted.
+fn Run.expect_like_model(self, cancels: [Cancel]) -> List<Int> {
+  process = @start()
+  admitted = @cancel(process, cancels)
+
+  var expected = List<Text>()
+  for index, track in @tracks {
+    language = Code.all[index].text
+    report = track.report(language, @shortest, admitted[index])
+    expect report_on(language, process.stdout()) == report
+    expect questions_about(language) == track.questions(admitted[index])
+    expected.append(report)
+  }
+
+  expect process.stdout().lines().size == expected.size
+  is_incomplete = expected.any(line => line.contains(" unchecked: ") or line.contains(" canceled "))
+  expect process.exit_code()
+    == if is_incomplete { 3 } else if expected.size > @tracks.size { 1 } else { 0 }
+  admitted
+}
+
+test "whichever languages are canceled, and whenever, every report matches the model" (
+  run: Run,
+  cancels: Cancels,
 ) {
   set_time_limit(120s)
+  with_tool(() => { _ = run.expect_like_model(cancels) })
+}
+
+// A generated run is often over before its cancel. In these, every cancel cuts its language short.
+test "any of three languages can be canceled midway, and the rest match the model to the end" {
+  set_time_limit(120s)
+  words: List<model.Words> = [
+    :slow,
+    :two_lines,
+    :slow,
+    :japanese,
+    :right_to_left,
+    :empty,
+    :flaky,
+    :long,
+    :short,
+    :wrong,
+  ]
+  samples = List.filled_by(words.size, at => model.Sample {
+    start: at,
+    length: 1 + at % 3,
+    words: words[at],
+  })
+
+  tracks = List.filled_by(3, at => model.Track {
+    samples,
+    limit: model.Limit.all[at + 1],
+    has_crlf: at == 1,
+  })
+
+  is_canceled = [each(false, true), each(false, true), each(false, true)]
+  cancels = Code.all.filter(code => is_canceled[Int(code)]).map(code => Cancel { code, pause: 1 })
+
   with_tool(() => {
-    write_file("en.srt", model.file(english))
-    write_file("fr.srt", model.file(french))
-    process =
-      start_subcheck("-l en 10 en.srt -l fr 10 fr.srt --queue-size {queue_size} --calls {calls}")
-    wait(25ms * Int(cancel_after))
-    process.type_text("cancel fr\n")
-    exit_code = process.wait_for_exit(10m)
-
-    // There's no reply to the cancel if the run had already ended.
-    admitted = admitted_at_cancel(process.stderr()) else french.size
-    expected = model.report("en", english, english.size) + model.report("fr", french, admitted)
-    expect report_on("en", process.stdout()) + report_on("fr", process.stdout()) == expected
-    expect process.stdout().lines().size == expected.size
-
-    is_complete = admitted == french.size and not expected.any(line => line.contains("unchecked:"))
-    expect exit_code == if not is_complete { 3 } else if expected.size > 2 { 1 } else { 0 }
+    admitted = Run { tracks, shortest: 2, queue_size: 1, calls: 2 }.expect_like_model(cancels)
+    expect admitted == is_canceled.map(canceled => if canceled { 5 } else { 10 })
   })
 }
 
@@ -403,6 +504,6 @@ test "whatever goes wrong with the calls, each admitted cue is reported honestly
     })
 
     expect_honest_report("en", process.stdout(), 8)
-    expect_honest_report("fr", process.stdout(), admitted_at_cancel(process.stderr()) else 8)
+    expect_honest_report("fr", process.stdout(), admitted_at_cancel("fr", process.stderr()) else 8)
   })
 }

@@ -5,7 +5,8 @@ import ./cues
 // A question that reached the glossary.
 pub data Asked { language: Text, text: Text, at: Moment }
 
-// Its only unapproved term is "lazer". A cue's other words make it misbehave for that cue.
+// Its unapproved terms are "lazer" and, only in Japanese, "メール". A cue's other words make it
+// misbehave for that cue.
 pub shared type FakeGlossary { pub asked: List<Asked> = [] }
 
 pub FakeGlossary is Peers {
@@ -20,8 +21,10 @@ pub FakeGlossary is Peers {
       return FakeResponse { status: 429, headers: [("retry-after", "3600")] }
     }
 
-    terms = if text.contains("lazer") { `{"term":"lazer","approved":"laser"}` } else { "" }
-    FakeResponse { body: "\{\"unapproved\":[{terms}]\}", delay_ms: delay_ms(text) }
+    var terms = List<Text>()
+    if text.contains("lazer") { terms.push(`{"term":"lazer","approved":"laser"}`) }
+    if text.contains("メール") and language == "ja" { terms.push(`{"term":"メール"}`) }
+    FakeResponse { body: "\{\"unapproved\":[{terms.join(",")}]\}", delay_ms: delay_ms(text) }
   }
 }
 
