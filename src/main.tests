@@ -60,6 +60,43 @@ test "a cue that's hidden by two typing mistakes stops the run, and isn't passed
   })
 }
 
+test "nothing is checked until every file has been read" {
+  with_tool(() => {
+    write_file("empty.srt", "")
+    expect subcheck("-l en 17 good.srt -l fr 17 empty.srt")
+      == refusal("empty.srt:1: the file has no cues")
+    expect Peers.asked.is_empty()
+  })
+}
+
+test "a setting that is out of range is refused, and nothing is checked" {
+  with_tool(() => {
+    wrong = each(
+      "--min-duration 0s",
+      "--timeout 0s",
+      "--attempts 0",
+      "--calls 0",
+      "--queue-size 0",
+      "-l fr 0 good.srt",
+      "-l fr 17.25 good.srt",
+      "-l f/r 17 good.srt",
+    )
+    run = subcheck("-l en 17 good.srt {wrong}")
+    expect run.exit_code == 2 and run.stdout == "" and Peers.asked.is_empty()
+    expect subcheck("") == refusal("--language is needed (see --help)")
+  })
+}
+
+test "by default a cue has to be shown for 833 ms" {
+  with_tool(() => {
+    write_file("en.srt", srt_file([(0, 833, "A"), (1000, 1832, "B")]))
+    expect subcheck("-l en 17 en.srt").stdout == lines([
+      "en cue 2 at 00:00:01,000 failed: too brief to see at 832 ms",
+      "en finished 2 cues: 1 passed, 1 failed, 0 unchecked",
+    ])
+  })
+}
+
 test "overlaps and brief cues are reported" {
   with_tool(() => {
     write_file("en.srt", srt_file([
@@ -154,6 +191,19 @@ test "a request to wait is obeyed, but only for 30 seconds" {
   })
 }
 
+test "the wait before a retry starts at up to 200 ms and doubles, but never passes 30 seconds" {
+  with_tool(() => {
+    write_file("en.srt", well_timed(["broken"]))
+    expect subcheck("-l en 17 en.srt --attempts 12").exit_code == 3
+    expect Peers.asked.size == 12
+    for retry in 0..11 {
+      longest = min(200ms * (1 << retry), 30s)
+      waited = Peers.asked[retry + 1].at - Peers.asked[retry].at
+      expect longest / 2 <= waited <= longest + 20ms  // A call takes a moment too.
+    }
+  })
+}
+
 test "an unchecked cue's other faults are still listed" {
   with_tool(() => {
     _ = peer_address("glossary")
@@ -211,6 +261,15 @@ test "if nobody reads the report, every language stops" {
     process.close_output()
     expect process.wait_for_exit(2s) == 4
     expect process.stderr().starts_with("subcheck: the report is incomplete")
+  })
+}
+
+test "a run isn't a success if only its summary is lost" {
+  with_tool(() => {
+    write_file("en.srt", well_timed(["slow"]))
+    process = start_subcheck("-l en 17 en.srt")
+    process.close_output()
+    expect process.wait_for_exit(2s) == 4
   })
 }
 
@@ -316,15 +375,32 @@ test "a mistyped command cancels nothing, and nor does the end of the input" {
   with_tool(() => {
     write_file("en.srt", well_timed(List.filled(20, "slow")))
     process = start_subcheck("-l en 17 en.srt")
-    process.type_bytes(concat(["\ncancel\nstop en\ncancel eng\n", [0xff], "\n"]))
+    process.type_bytes(concat([
+      "\ncancel\nstop en\ncancel eng\ncancel EN\ncancel en now\n",
+      [0xff],
+      "\n",
+    ]))
     process.close_input()
     expect process.wait_for_exit(1m) == 0
     expect process.stderr() == lines([
       "subcheck: the only command is: cancel CODE",
       "subcheck: the only command is: cancel CODE",
       "subcheck: eng isn't one of this run's languages",
+      "subcheck: EN isn't one of this run's languages",
+      "subcheck: the only command is: cancel CODE",
       "subcheck: the only command is: cancel CODE",
     ])
+  })
+}
+
+test "Ctrl-C ends the whole run at once, with no summaries" {
+  with_tool(() => {
+    write_file("a.srt", well_timed(["silent"]))
+    process = start_subcheck("-l en 17 a.srt -l fr 17 a.srt")
+    wait(500ms)
+    process.signal(:int)
+    expect process.wait_for_exit(100ms) == 130
+    expect process.stdout() == ""
   })
 }
 

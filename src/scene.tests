@@ -16,6 +16,7 @@ pub FakeGlossary is Peers {
     is_repeat = @asked.any(earlier => earlier.language == language and earlier.text == text)
     @asked.push(Asked { language, text, at: request.at })
 
+    if text.contains("broken") { return FakeResponse { status: 503 } }
     if text.contains("flaky") and not is_repeat { return FakeResponse { status: 500 } }
     if text.contains("busy") and not is_repeat {
       return FakeResponse { status: 429, headers: [("retry-after", "3600")] }
