@@ -72,3 +72,8 @@ test "the reason for a timeout doesn't name a default that isn't the editor's" {
   expect broken_call(stalled).reason == "the reply didn't finish in time"
   expect broken_call(:not_sent(:timed_out)).reason == "no connection in time"
 }
+
+test "only the statuses that README.md lists are retried" {
+  retried = List.filled_by(600, status => u16(status)).filter(status => is_temporary(status))
+  expect retried == [408, 429] + List.filled_by(100, index => u16(500 + index))
+}

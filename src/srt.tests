@@ -14,6 +14,7 @@ test parse_time {
 test without_tags {
   "<i>Go</i> <B>now</B>"               => "Go now"
   `{\an8}<font color="red"> Up</font>` => "Up"
+  "<s>No</s> <u>yes</u>\u{a0}"         => "No yes"
   "1 < 2 and 3 > 2"                    => "1 < 2 and 3 > 2"
   "<é> \{sighs\} <i"                   => "<é> \{sighs\} <i"
 }
@@ -25,6 +26,11 @@ test "a file from another editor is read, and its cues are numbered by position"
     Cue { number: 1, span: Span { start: 1000, end: 2500 }, text: "Où ?\n12" },
     Cue { number: 2, span: Span { start: 4000, end: 3000 }, text: "" },
   ]
+}
+
+test "a line of only spaces separates cues, whichever spaces they are" {
+  cue = "1\n00:00:01,000 --> 00:00:02,000\nHi\n"
+  expect parse("{cue}{each("\t", "\u{a0}", "\u{3000}")}\n{cue}").size == 2
 }
 
 test "a damaged file is refused at the line that's wrong" {
