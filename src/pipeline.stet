@@ -104,10 +104,11 @@ fn admit(track: Track) -> Size {
   admitted
 }
 
-// Each check claims that it passes a cue on before it takes another, and that it adds its own
-// finding on that cue and changes nothing else.
+// Each check claims that it goes on until one of its queues ends, that it passes a cue on before it
+// takes another, and that it adds its own finding on that cue and changes nothing else.
 
 fn check_timing(min_duration: Duration) {
+  claim queue.put returned false or last queue.pop<Cue>(_) returned :done | :not_yet
   claim before queue.pop<Cue>(_) { queue.pop.calls.size == queue.put.calls.size }
   claim before queue.put<Timed>(_, timed) {
     last queue.pop<Cue>(_) returned :ok(cue)
@@ -129,6 +130,7 @@ fn check_timing(min_duration: Duration) {
 }
 
 fn check_speed(limit: speed.Limit) {
+  claim queue.put returned false or last queue.pop<Timed>(_) returned :done | :not_yet
   claim before queue.pop<Timed>(_) { queue.pop.calls.size == queue.put.calls.size }
   claim before queue.put<Paced>(_, paced) {
     last queue.pop<Timed>(_) returned :ok(Timed { cue, timing })
@@ -153,6 +155,7 @@ fn check_wording(track: Track, config: Config) {
 }
 
 fn ask_glossary(language: Str, glossary: Glossary) {
+  claim queue.put returned false or last queue.pop<Paced>(_) returned :done | :not_yet
   claim before queue.pop<Paced>(_) { queue.pop.calls.size == queue.put.calls.size }
   claim before queue.put<Checked>(_, checked) {
     last queue.pop<Paced>(_) returned :ok(Paced { cue, timing, too_fast })
@@ -169,6 +172,13 @@ fn ask_glossary(language: Str, glossary: Glossary) {
 }
 
 fn print_findings(track: Track) -> Tally {
+  // It goes on until its queue ends, and never waits while a cue's turn has come.
+  claim if succeeds { last queue.pop<Checked>(_) returned :done | :not_yet }
+  claim before queue.pop<Checked>(_) {
+    queue.pop.calls.size == Collator.add.calls.size
+      and (queue.pop never called or last Collator.next(_) returned none)
+  }
+
   // Cues are counted in order, each by its own verdict, and only once its line has been written.
   claim before Tally.add(counted, verdict) {
     last Collator.next(_) returned some(checked)
