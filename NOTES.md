@@ -5,6 +5,7 @@
 - **Which of two overlapping cues fails?** The one that's later in the file. Its finding names the other.
 - **Is a cue that's out of order in the file a timing fault?** The spec names only overlaps and brief cues, so it isn't, unless it overlaps another.
 - **How brief is too brief?** The spec gives no figure. The default is 833 ms, which is 20 frames of film, and the editor can change it.
+- **What if a line could be either a cue's text or the next cue's mistyped times?** The file is refused, since that's safer than passing a cue unchecked. So a real caption such as `10:30:00 -> 11:00:00` is refused too, and has to be reworded.
 
 ## Rules that must always hold
 1. A cue passes only if timing, reading speed and the glossary all passed it. One that the glossary never answered for is marked unchecked.
@@ -18,7 +19,7 @@
 ## Other rules that a user would notice
 - A cue's number in the report is its position in the file, whatever number the file gives it.
 - Every file is read before any check starts. One that's missing, malformed, not UTF-8 or without cues stops the whole run, and so does a language that's given twice.
-- A line of text that looks like a cue's times, even mistyped ones, makes the file malformed, since a blank line is probably missing. A well-formed time or `-->` looks like that if there's any other sign with it. So do three lesser signs: a bare number on the line before, another arrow such as `->`, or a time such as 0:00:02.
+- A line of text that looks like a cue's times, even mistyped ones, makes the file malformed, since a blank line is probably missing. A well-formed time or `-->` looks like that if there's any other sign with it. So do three lesser signs: a bare number on the line before, another arrow such as `->` or a `-` at the end, or a time such as 0:00:02.
 - Only settings such as `X1:40` may follow a cue's end time on its line. They're ignored.
 - A cue may start at the very millisecond when another ends. If it overlaps several, the finding names the nearest one before it in the file.
 - A cue that ends when or before it starts is a timing fault and not a malformed file. It overlaps nothing, and any text in it is also too fast to read.

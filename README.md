@@ -54,14 +54,17 @@ The service responds with status 200 and the terms that aren't approved. `approv
 A timeout, which covers the whole reply, a broken connection, an unreadable reply and the statuses 408, 429 and 5xx are retried. Any other status, such as a 404 for an unknown language, leaves the cue unchecked at once.
 
 ## What's proved, and what's tested
-These are proved, each of the module that decides it:
-- **Timing.** A cue is blamed for an overlap just when it shares a moment on screen with an earlier one, and is too brief just when it's shorter than the minimum.
-- **Speed.** Given its count of characters, a cue passes just when it has none, or a viewer who reads at the limit can finish it. Counting them is only tested.
-- **Wording.** A glossary answer always comes from a response with status 200. Reading that response, the timeouts and the retries are only tested.
-- **Verdicts.** A cue passes just when all three checks passed it, and is unchecked just when the glossary didn't answer. The exit code for a finished run is 0 just when each language's count of passed cues is all of its cues, with none failed.
-- **Order.** The collator lets cues out in order, and skips, repeats and loses none that it was given.
-- **Admission.** A language's gate never has more cues outstanding than its capacity, and admits none once it's canceled. A cancel leaves the other languages' gates as they were.
+These are proved. Each ends with where its proof stops.
+- **Files.** Each paragraph of a file becomes one cue, in order, with the times on its second line and all of its other text. A file is refused just when it has no paragraphs, one doesn't begin with a number and times, or a line of text looks like times. A pipeline gets all of a file's cues. Reading a time, removing tags and deciding what looks like times are only tested, the last with each one-character slip of several kinds. Times that are mangled enough, with no blank line before them, are still read as text.
+- **Timing.** A cue is blamed for an overlap just when it shares a moment on screen with an earlier one, and the nearest such cue is named. It's too brief just when it's shorter than the minimum.
+- **Speed.** A cue passes just when it has nothing to read, or a viewer who reads at the limit can finish it in its time on screen. A reported speed is the lowest limit that would pass it. Counting its characters is only tested.
+- **Wording.** Every call about a cue posts that cue's text and language, and there's at least one call and at most `--attempts`. An answer is the list of terms in a reply with status 200 to one of those calls, and a cue is only left without one if no such reply came. The timeouts, the waits and which failures are retried are only tested.
+- **Verdicts.** A cue passes just when all three checks passed it, and is unchecked just when the glossary didn't answer. One that didn't pass gets a single line, which lists each of its faults and no others, and the glossary's words can't add a line. The words for each fault, and the summary, are only tested.
+- **Exit code.** Given each language's counts, it's 3 just when a cue is unchecked or was left out, and otherwise 1 if any failed and 0 if none did. That `main` returns this for all of the languages, and the codes 2 and 4, are only tested.
+- **Order.** The collator lets cues out in order, and skips, repeats and loses none that it was given. Each is printed and counted in that order.
+- **Admission.** Each language has a gate of its own, which never has more cues outstanding than its capacity, and admits none once it's canceled. Admitting, reporting or canceling in one language leaves the other gates as they were. Reading a `cancel`, working out the capacity and waiting for the gate's answer are only tested.
+- **Stages.** Cues enter in the file's order, each after a wait at its own language's gate has succeeded. Each check passes on every cue that it takes, unless its next queue refuses it, and adds only its own finding on that cue, with that language's settings. The proofs don't follow a cue through a queue, from one task to the next.
 
-That every admitted cue is reported exactly once is checked on every run.
+These are checked on every run, which panics if one is false: every admitted cue is reported exactly once, and no language has more verdicts than cues.
 
-The rest is only tested: reading files and commands, the report's words, and the tasks and queues that join these parts, which includes that a canceled language drains, that languages don't hold each other up and that the run ends. The tests run the whole program against a fake glossary that stalls, fails and answers out of order, and compare generated runs with a plain model. A script in test/, which needs Python 3, runs the built program over real connections.
+The rest is only tested: the options, that each language gets its own file and limit, and the tasks and queues that join the stages. That includes that a canceled language drains, that languages don't hold each other up and that the run ends. The tests run the whole program against a fake glossary that stalls, fails and answers out of order. They compare generated runs with a plain model, with up to three languages, each with its own limit, text in several scripts and lines, and cancels of any of them. A script in test/, which needs Python 3, runs the built program over real connections, though only by plain http.
