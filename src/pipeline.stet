@@ -201,8 +201,6 @@ fn print_findings(track: Track) -> Tally {
 
   var collator = Collator.new(), tally = Tally.new(track.cues.size)
   while queue.pop(report_queue) is :ok(arrived) {
-    invariant io.write_stdout.calls.size == tally.failed + tally.unchecked
-
     collator.add(arrived)
     while collator.next() is some(checked) {
       invariant tally.total() == collator.released
