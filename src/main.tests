@@ -60,6 +60,24 @@ test "a cue that's hidden by two typing mistakes stops the run, and isn't passed
   })
 }
 
+test "words in angle brackets are checked, even if the first is also a tag's name" {
+  with_tool(() => {
+    write_file("en.srt", srt_file([(0, 1000, "<I think it's a lazer>")]))
+    expect subcheck("-l en 17 en.srt").stdout == lines([
+      `en cue 1 at 00:00:00,000 failed: too fast at 22.0 characters a second (limit 17.0); "lazer" should be "laser"`,
+      "en finished 1 cue: 0 passed, 1 failed, 0 unchecked",
+    ])
+  })
+}
+
+test "a speaker's words that have run into the times stop the run, and aren't taken for a setting" {
+  with_tool(() => {
+    write_file("ja.srt", "1\n00:00:01,000 --> 00:00:03,000 A:メールです\n")
+    expect subcheck("-l ja 4 ja.srt")
+      == refusal("ja.srt:2: expected times such as 00:01:02,500 --> 00:01:04,000")
+  })
+}
+
 test "nothing is checked until every file has been read" {
   with_tool(() => {
     write_file("empty.srt", "")
