@@ -128,6 +128,53 @@ test "text may have numbers, arrows and times of day" {
   expect parse("1\n00:00:01,000 --> 00:00:03,000\n{text}\n").map(cue => cue.text) == [text]
 }
 
+// The claims take on trust what `without_tags` and `is_setting` drop, and the next two tests don't.
+// Each phrase is two words, most of which could also be part of a tag or a setting.
+fn phrases() -> List<Text> {
+  words = ["I", "b", "s", "u", "font", "color", "A", "JOHN", "line", "7", "lazer", "メール"]
+  var all = List<Text>()
+  for first in words {
+    for between in [" ", ", ", ":", ": "] {
+      for second in words { all.push("{first}{between}{second}") }
+    }
+  }
+
+  all.filter(phrase => phrase != "line:7")  // That one really is a setting.
+}
+
+test "a cue's text is all of its words, in any brackets, and none of its formatting" {
+  (start_tag, end_tag) = each(
+    ("", ""),
+    ("<i>", "</i>"),
+    ("<B ><u>", "</u></B >"),
+    (`<s class="old">`, "</s>"),
+    (`<font color = "#ff0000" face=Times New Roman>`, "</font>"),
+    (`{\an8}{\pos(10, 20)}`, ""),
+  )
+  for (opening, closing) in [("", ""), ("<", ">"), ("</", ">"), ("<<", ">>"), ("\{", "\}")] {
+    for phrase in phrases() {
+      seen = "{opening}{phrase}{closing}"
+      line = "{start_tag}{seen}{end_tag}"
+      expect parse("1\n00:00:01,000 --> 00:00:03,000\n{line}\n{line}")[0].text == "{seen}\n{seen}"
+    }
+  }
+}
+
+test "settings may follow a cue's times, but no words may" {
+  settings = each(
+    "",
+    " X1:40 X2:600 Y1:020 Y2:50",
+    " x1:-4",
+    " align:start position:0%",
+    " vertical:rl line:-1,end position:12.5%,line-left size:50%",
+  )
+  times = "1\n00:00:01,000 --> 00:00:03,000{settings}"
+  expect parse(times) == [Cue { number: 1, span: Span { start: 1000, end: 3000 }, text: "" }]
+  for phrase in phrases() {
+    expect parse("{times} {phrase}") fails Invalid { line_number: 2, problem: :no_times }
+  }
+}
+
 test "a time reads back as it was written" (time: Time) {
   expect parse_time(cues.time_text(time)) == time
 }
