@@ -20,10 +20,11 @@
 - A cue's number in the report is its position in the file, whatever number the file gives it.
 - Every file is read before any check starts. One that's missing, malformed, not UTF-8 or without cues stops the whole run, and so does a language that's given twice.
 - A line of text that looks like a cue's times, even mistyped ones, makes the file malformed, since a blank line is probably missing. A well-formed time or `-->` looks like that if there's any other sign with it. So do three lesser signs: a bare number on the line before, another arrow such as `->` or a `-` at the end, or a time such as 0:00:02.
-- Only settings such as `X1:40` may follow a cue's end time on its line. They're ignored.
+- Only settings may follow a cue's end time on its line, and they're ignored. They are SubRip's `X1`, `X2`, `Y1` and `Y2` and WebVTT's `align`, `line`, `position`, `size` and `vertical`, each with a number or one of WebVTT's keywords, as in `X1:40` or `align:start`.
 - A cue may start at the very millisecond when another ends. If it overlaps several, the finding names the nearest one before it in the file.
 - A cue that ends when or before it starts is a timing fault and not a malformed file. It overlaps nothing, and any text in it is also too fast to read.
 - A character is what a viewer sees as one. Spaces and punctuation count. Line breaks, spaces at the ends of a line, invisible marks and the tags `<b>`, `<i>`, `<s>`, `<u>`, `<font>` and `{\…}` don't.
+- A tag's name may be followed by attributes such as `color=red`, but not by plain words. So `<I think so>` is text, as is anything else in brackets.
 - A limit may have one decimal place. A cue that's exactly at it passes, and a reported speed is rounded up.
 - The glossary is asked about every cue, even one that has already failed another check.
 - The wait before a retry starts at up to 200 ms and doubles. Retry-After is obeyed, but no wait is over 30 s.

@@ -13,6 +13,17 @@ pub table Problem | message: Str {
 pub data Invalid { line_number: Int, problem: Problem }
 
 const tag_names: List<Text> = ["b", "i", "s", "u", "font"]
+
+// SubRip's coordinates, and the settings that a file converted from WebVTT may still have.
+const setting_names: List<Text> = [
+  "X1", "X2", "Y1", "Y2", "align", "line", "position", "size", "vertical",
+]
+
+const setting_keywords: List<Text> = [
+  "auto", "center", "end", "left", "line-left", "line-right", "lr", "middle", "right", "rl",
+  "start",
+]
+
 const time_separators = ascii_set(":,.")
 const short_arrows: List<Text> = ["->", "- >", "=>", "–>", "—>", "→"]
 
@@ -123,10 +134,17 @@ fn parse_span(line: Str) -> Span? {
   Span { start: try parse_time(start.trim()), end: try parse_time(end) }
 }
 
-// A setting, such as X1:40 for a position on the screen, is ignored.
+// A setting, such as X1:40 for a position on the screen, is ignored. A speaker's words, such as
+// ANN:Hello, have the same shape, so both the name and the value have to be known.
 fn is_setting(word: Str) -> Bool {
   (name, some(value)) = word.cut(':') else return false
-  name.get(0) is some(first) and first.is_letter() and not value.is_empty()
+  setting_names.any(known => name.equals_no_case_ascii(known))
+    and value.split(',').all(part => is_amount(part) or setting_keywords.has(part))
+}
+
+// Such as 40, -1 or 12.5%.
+fn is_amount(text: Str) -> Bool {
+  text.trim_prefix("-").trim_suffix("%").split('.').all(part => part.parse_digits(10) is not none)
 }
 
 fn parse_time(text: Str) -> Time? {
@@ -165,7 +183,16 @@ fn after_tag(text: Str) -> Str? {
   inside = (try text.strip_prefix("<")).trim_prefix("/")
   name = inside[..try inside.find_in(ascii_set(" <>"))]
   if not tag_names.any(known => name.equals_no_case_ascii(known)) { return none }
-  after_closing(inside, ascii_set("<>"), '>')
+
+  rest = inside[name.size..]
+  if not continues_tag(rest) { return none }
+  after_closing(rest, ascii_set("<>"), '>')
+}
+
+// After its name, a tag ends or has an attribute such as color=red. So <I think so> isn't one.
+fn continues_tag(text: Str) -> Bool {
+  at = text.find_in(ascii_set("<=>")) else return false
+  text[..at].words().count() == if text[at] == '=' { 1 } else { 0 }
 }
 
 // The search stops at the next bracket of either kind, or a line full of them would take minutes.
