@@ -149,6 +149,15 @@ test "each language has its own reading speed, and tags don't count" {
   })
 }
 
+test "a cue at the limit isn't blamed for a space behind a direction mark, or for a line break" {
+  with_tool(() => {
+    text = each("\u{200f} שלום", "\u{202b}שלום \u{202c}", "לא\rכן", "לא\u{2028}כן")
+    write_file("he.srt", srt_file([(0, 1000, text)]))
+    expect subcheck("-l he 4 he.srt")
+      == CommandResult { stdout: "he finished 1 cue: 1 passed, 0 failed, 0 unchecked\n" }
+  })
+}
+
 test "a cue passes only if the glossary answers, and approves" {
   with_tool(() => {
     write_file("en.srt", well_timed(["A\n<i>lazer</i>", "flaky", "silent", "slow"]))
