@@ -7,6 +7,55 @@ test character_count {
   "👩\u{200d}🚀"         => 1
 }
 
+// The claims take the count on trust. These lines are built from parts whose count is known.
+table Glyph | text: Str {
+  letter    | "a"
+  accented  | "e\u{301}"
+  hebrew    | "ש"
+  kana      | "メ"
+  astronaut | "👩\u{200d}🚀"
+  heart     | "❤\u{fe0f}"
+}
+
+table Filler     | text: Str  | is_space: Bool {
+  space          | " "        | true
+  no_break_space | "\u{a0}"   | true
+  wide_space     | "\u{3000}" | true
+  direction_mark | "\u{200f}" | false
+  embedding      | "\u{202b}" | false
+  zero_width     | "\u{200b}" | false
+}
+
+table LineBreak | text: Str {
+  lf            | "\n"
+  cr            | "\r"
+  cr_lf         | "\r\n"
+  vertical_tab  | "\u{b}"
+  form_feed     | "\u{c}"
+  next_line     | "\u{85}"
+  line          | "\u{2028}"
+  paragraph     | "\u{2029}"
+}
+
+data Line { indent: List<Filler>, glyphs: List<(Glyph, List<Filler>)>, ending: LineBreak }
+
+test "the count is a cue's glyphs, and the spaces between those on one line" (lines: List<Line>) {
+  var text = "", seen = 0
+  for Line { indent, glyphs, ending } in lines {
+    for filler in indent { text.add(filler.text) }
+    for index, (glyph, fillers) in glyphs {
+      text.add(glyph.text)
+      for filler in fillers { text.add(filler.text) }
+      seen += 1
+      if index + 1 < glyphs.size { seen += fillers.count(filler => filler.is_space) }
+    }
+
+    text.add(ending.text)
+  }
+
+  expect character_count(text) == seen
+}
+
 test compare {
   34, 2000, 17   => none
   34, 1999, 17   => TooFast { speed: 17.1, limit: 17 }
