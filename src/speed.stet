@@ -31,13 +31,19 @@ pub fn check(cue: Cue, limit: Limit) -> TooFast? {
   compare(character_count(cue.text), cue.span.length(), limit)
 }
 
-// Counts what a viewer sees as characters, spaces included. So a letter with its accents is one,
-// and line breaks and invisible marks, such as those that set the text's direction, are none.
+// Counts what a viewer sees as characters, including the spaces within a line. So a letter with its
+// accents is one, and invisible marks, such as those that set the text's direction, are none.
 fn character_count(text: Str) -> Size {
-  unicode.graphemes(text)
-    .filter(
-      grapheme => grapheme.char_list().any(c => c != '\n' and not unicode.is_default_ignorable(c))
-    ).size
+  unicode.split_where(text, is_line_break).sum(line => {
+    shown = unicode.trim_where(line, c => c.is_space() or unicode.is_default_ignorable(c))
+    unicode.graphemes(shown).filter(grapheme => is_visible(grapheme)).size
+  })
+}
+
+fn is_line_break(c: Char) -> Bool { c is '\n'..='\r' | '\u{85}' | '\u{2028}' | '\u{2029}' }
+
+fn is_visible(grapheme: Str) -> Bool {
+  grapheme.char_list().any(c => not unicode.is_default_ignorable(c))
 }
 
 fn compare(characters: Size, length_ms: Int, limit: Limit) -> TooFast? {
