@@ -218,6 +218,23 @@ test "a request to wait is obeyed, but only for 30 seconds" {
   })
 }
 
+test "a request to wait is obeyed, even if its body never finishes" {
+  with_tool(() => {
+    _ = peer_address("glossary")
+    set_peer_behavior("glossary", Behavior {
+      response: :status(each(429, 503)),
+      headers: [("retry-after", "10")],
+      body: "Please come back in ten seconds.",
+      send_duration: 1h,
+    })
+
+    process = start_subcheck("-l en 17 good.srt")
+    wait(9s)
+    set_peer_behavior("glossary", Behavior {})
+    expect process.wait_for_exit(1m) == 0
+  })
+}
+
 test "the wait before a retry starts at up to 200 ms and doubles, but never passes 30 seconds" {
   with_tool(() => {
     write_file("en.srt", well_timed(["broken"]))
