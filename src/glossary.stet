@@ -39,10 +39,10 @@ pub fn Glossary.check(self, language: Str, text: Str) -> Answer {
       and json.spells(body.bytes, Question { language, text })
   }
 
-  // An answer is never made up. It's what the service said, in a response with status 200.
+  // An answer is never made up. It's what the service said, in a whole response with status 200.
   claim if result is :answered(terms) {
     any web.Client.send(_, _, _) returned :response(response) {
-      response.status == 200 and terms_in(response.body) == terms
+      response.status == 200 and not response.truncated and terms_in(response.body) == terms
     }
   }
 
@@ -51,6 +51,7 @@ pub fn Glossary.check(self, language: Str, text: Str) -> Answer {
     every web.Client.send(_, _, _) returned sent {
       not (sent is :response(response)
         and response.status == 200
+        and not response.truncated
         and terms_in(response.body) is not none)
     }
   }
@@ -71,7 +72,15 @@ pub fn Glossary.check(self, language: Str, text: Str) -> Answer {
 }
 
 fn Glossary.ask(self, question: Str) -> List<Term> {
-  sent = @api.send("/check", web.Request { method: "POST", body: :json(question), effect: :reads })
+  // With `truncate_body`, an error's Retry-After is kept even if its body breaks off.
+  request = web.Request {
+    method: "POST",
+    body: :json(question),
+    effect: :reads,
+    truncate_body: true,
+  }
+
+  sent = @api.send("/check", request)
   :response(response) = sent else fail broken_call(sent)
 
   if response.status != 200 {
@@ -82,6 +91,7 @@ fn Glossary.ask(self, question: Str) -> List<Term> {
     }
   }
 
+  if response.truncated { fail CallFailure { reason: "the reply was cut short" } }
   terms_in(response.body) else fail CallFailure { reason: "unreadable reply" }
 }
 

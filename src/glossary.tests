@@ -58,6 +58,11 @@ test "a reply that doesn't list the unapproved terms isn't approval" {
   expect check_with([reply, reply, reply]) == (:unanswered("unreadable reply"), 3)
 }
 
+test "a reply that's too long to read isn't approval, however it begins" {
+  reply = web.reply(200, approval + " ".repeat(web.Request {}.max_body))
+  expect check_with([reply, reply, reply]) == (:unanswered("the reply was cut short"), 3)
+}
+
 test "a refusal isn't retried, whatever its body says" {
   status: u16 = each(202, 302, 400, 404)
   expect check_with([web.reply(status, approval)]) == (:unanswered("status {status}"), 1)
