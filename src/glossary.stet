@@ -115,6 +115,11 @@ fn terms_in(body: [u8]) -> List<Term>? {
   // The terms are those of a whole JSON reply that lists them.
   claim if result is some(unapproved) { json.means(body, Reply { unapproved }) }
 
+  // Every such reply is read, however long it is and whatever else it has.
+  claim every reply: Reply {
+    if body.utf8() is some(text) and json.means(text, reply) { result is not none }
+  }
+
   json.try_decode<Reply>(try body.utf8())?.unapproved
 }
 
