@@ -125,5 +125,13 @@ pub fn AllGates.cancel(edit self, language: Str) -> Size? {
 pub fn admit(language: Str) -> Bool {
   claim before Gates.try_admit(asked) { asked == language }
 
-  changed.wait_for_item(() => Gates.try_admit(language)) is :ok(:admitted)
+  // A cue gets in just when its gate has counted it, which a canceled one never does.
+  claim result == (Gates.try_admit returned :admitted)
+
+  while tasks.may_wait() {
+    if Gates.try_admit(language) is some(admission) { return admission is :admitted }
+    _ = changed.wait()
+  }
+
+  false
 }
