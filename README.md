@@ -30,7 +30,7 @@ Since it reads standard input, add `< /dev/null` to run it in a shell's backgrou
 |-|-|-|
 | `--min-duration` | 833ms | A cue that's shown for less is too brief |
 | `--timeout` | 2s | The time limit for each call to the glossary |
-| `--attempts` | 3 | The most times that the glossary is asked about a cue |
+| `--attempts` | 3 | The most attempts to get the glossary's answer for a cue |
 | `--calls` | 4 | The calls that each language makes at once |
 | `--queue-size` | 4 | The size of each queue. A language's pipeline holds at most three times this many cues, plus `--calls` |
 
@@ -51,14 +51,14 @@ The service responds with status 200 and the terms that aren't approved. `approv
 
     {"unapproved": [{"term": "e-mail", "approved": "courriel"}]}
 
-A timeout, which covers the whole reply, a broken connection, an unreadable reply and the statuses 408, 429 and 5xx are retried. Any other status, such as a 404 for an unknown language, leaves the cue unchecked at once.
+A timeout, which covers the whole reply, a broken connection, an unreadable reply and the statuses 408, 429 and 5xx are retried. Any other status, such as a 404 for an unknown language, leaves the cue unchecked at once. If a reused connection closes before any reply, the call is sent once more within the same attempt, so the service may get a question up to twice `--attempts` times.
 
 ## What's proved, and what's tested
 These are proved. Each ends with where its proof stops.
 - **Files.** Each paragraph of a file becomes one cue, in order, with the times on its second line and all of its other text. A file is refused just when it has no paragraphs, one doesn't begin with a number and times, or a line of text looks like times. A pipeline gets all of a file's cues. Reading a time, removing tags and deciding what looks like times are only tested, the last with each one-character slip of several kinds. Times that are mangled enough, with no blank line before them, are still read as text.
 - **Timing.** A cue is blamed for an overlap just when it shares a moment on screen with an earlier one, and the nearest such cue is named. It's too brief just when it's shorter than the minimum.
 - **Speed.** A cue passes just when it has nothing to read, or a viewer who reads at the limit can finish it in its time on screen. A reported speed is the lowest limit that would pass it. Counting its characters is only tested.
-- **Wording.** Every call about a cue posts that cue's text and language, and there's at least one call and at most `--attempts`. An answer is the list of terms in a reply with status 200 to one of those calls, and a cue is only left without one if no such reply came. The timeouts, the waits and which failures are retried are only tested.
+- **Wording.** Every call about a cue posts that cue's text and language, and there's at least one attempt and at most `--attempts`. An answer is the list of terms in a whole, well-formed reply with status 200 to one of those calls, and a cue is only left without one if no such reply came. The timeouts, the waits, the resend within an attempt and which failures are retried are only tested.
 - **Verdicts.** A cue passes just when all three checks passed it, and is unchecked just when the glossary didn't answer. One that didn't pass gets a single line, which lists each of its faults and no others, and the glossary's words can't add a line. The words for each fault, and the summary, are only tested.
 - **Exit code.** Given each language's counts, it's 3 just when a cue is unchecked or was left out, and otherwise 1 if any failed and 0 if none did. That `main` returns this for all of the languages, and the codes 2 and 4, are only tested.
 - **Order.** The collator lets cues out in order, and skips, repeats and loses none that it was given. Each is printed and counted in that order.

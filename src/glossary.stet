@@ -56,7 +56,8 @@ pub fn Glossary.check(self, language: Str, text: Str) -> Answer {
     }
   }
 
-  // The service is always asked, but no more often than the editor allows.
+  // There's always an attempt, but no more than the editor allows. Within one, the client sends the
+  // call again if a reused connection closes before any reply.
   claim 1 <= web.Client.send.calls.size <= @attempts
 
   question = json.encode(Question { language, text })

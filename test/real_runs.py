@@ -14,6 +14,7 @@ import glossary
 
 arrived = threading.Semaphore(0)
 may_answer = threading.Event()
+drop_callers = []
 
 
 class HoldingHandler(glossary.Handler):
@@ -22,6 +23,8 @@ class HoldingHandler(glossary.Handler):
     def reply(self, status, value):
         if self.path == "/stall/check":
             return self.stall()
+        if self.path == "/drop/check":
+            return self.drop()
 
         arrived.release()
         may_answer.wait(60)
@@ -37,6 +40,14 @@ class HoldingHandler(glossary.Handler):
         self.close_connection = True
         with contextlib.suppress(ConnectionError):
             self.rfile.read(1)
+
+    def drop(self):
+        """Approves the first call and keeps its connection, and hangs up on all the others."""
+        drop_callers.append(self.client_address)
+        if len(drop_callers) == 1:
+            return super().reply(200, {"unapproved": []})
+
+        self.close_connection = True
 
 
 def start(*arguments, path="", timeout="60s"):
@@ -104,6 +115,17 @@ def test_stalled_reply():
     ])
 
 
+def test_lost_call():
+    """A call that's lost on a reused connection is sent once more, within the same attempt."""
+    write_film("two.srt", 2)
+    process = start("-l", "en", "17", "two.srt", "--calls", "1", "--attempts", "2", path="/drop")
+    output, _ = process.communicate(timeout=120)
+    assert output.endswith("en finished 2 cues: 1 passed, 0 failed, 1 unchecked\n"), output
+
+    # Cue 2 is sent on cue 1's connection and again on a new one, and then has its second attempt.
+    assert len(drop_callers) == 4 and drop_callers[0] == drop_callers[1], drop_callers
+
+
 def test_long_film():
     write_film("long.srt", 10_000)
     findings = [
@@ -122,4 +144,5 @@ threading.Thread(target=server.serve_forever, daemon=True).start()
 test_cancel()  # This comes first, since it lets the glossary's replies go.
 test_demo()
 test_stalled_reply()
+test_lost_call()
 test_long_film()
