@@ -3,9 +3,11 @@
 ## Open questions about the spec
 - **Is a cue "failed" or "unchecked" if it has a fault and the glossary never answered for it?** The spec says that one the glossary never answered for is marked unchecked, so it's unchecked. Its faults are listed all the same.
 - **Which of two overlapping cues fails?** The one that's later in the file. Its finding names the other.
-- **Is a cue that's out of order in the file a timing fault?** The spec names only overlaps and brief cues, so it isn't, unless it overlaps another.
+- **Is a cue that's out of order in the file a timing fault?** The spec names only overlaps and brief cues, so it isn't, unless it overlaps another. So a cue whose start and end both have the wrong hour can pass.
 - **How brief is too brief?** The spec gives no figure. The default is 833 ms, which is 20 frames of film, and the editor can change it.
-- **What if a line could be either a cue's text or the next cue's mistyped times?** The file is refused, since that's safer than passing a cue unchecked. So a real caption such as `10:30:00 -> 11:00:00` is refused too, and has to be reworded.
+- **What if a line could be either a cue's text or the next cue's mistyped times?** The file is refused, since that's safer than passing a cue unchecked. So a real caption such as `10:30:00 -> 11:00:00` is refused too, and has to be reworded. Times that are further gone, such as `00:00:02 - 00:00:03` or ones in full-width digits, are still read as text if the blank line before them is missing too.
+- **Should a cue with no text fail?** The spec doesn't say. It has nothing to read, so it passes if its timing does and the glossary approves. That includes the last cue of a file that was cut off just after its times.
+- **Should a run be refused if it could use up the system's open files?** It isn't. If `--calls` times the number of languages is near the hard limit (`ulimit -Hn`), one language's stalled calls can leave another's cues unchecked, which breaks rule 5. The defaults are far below that.
 
 ## Rules that must always hold
 1. A cue passes only if timing, reading speed and the glossary all passed it. One that the glossary never answered for is marked unchecked.

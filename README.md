@@ -24,7 +24,7 @@ It prints a line for each cue that didn't pass, and then a summary of the langua
 
     fr canceled before cue 17 at 00:00:17,000, after 16 of 50 cues: 16 passed, 0 failed, 0 unchecked
 
-Since it reads standard input, add `< /dev/null` to run it in a shell's background.
+Since it reads standard input, add `< /dev/null` to run it in a shell's background, or the shell will stop it when you next type.
 
 | Option | Default | Meaning |
 |-|-|-|
@@ -55,14 +55,14 @@ A timeout, which covers the whole reply, a broken connection, an unreadable repl
 
 ## What's proved, and what's tested
 These are proved. Each ends with where its proof stops.
-- **Files.** Each paragraph of a file becomes one cue, in order, with the times on its second line and all of its other text. A file is refused just when it has no paragraphs, one doesn't begin with a number and times, or a line of text looks like times. A pipeline gets all of a file's cues. Reading a time, removing tags and deciding what looks like times are only tested, the last with each one-character slip of several kinds. Times that are mangled enough, with no blank line before them, are still read as text.
+- **Files.** Each paragraph of a file becomes one cue, in order, with the times on its second line and all of its other text. A file is refused just when it has no paragraphs, one doesn't begin with a number and times, or a line of text looks like times. A pipeline gets all of a file's cues. Splitting the file into lines, reading the times and settings, putting a cue's text together without its tags and deciding what looks like times are only tested, the last with each one-character slip of several kinds. Times that are mangled enough, with no blank line before them, are still read as text.
 - **Timing.** A cue is blamed for an overlap just when it shares a moment on screen with an earlier one, and the nearest such cue is named. It's too brief just when it's shorter than the minimum.
 - **Speed.** A cue passes just when it has nothing to read, or a viewer who reads at the limit can finish it in its time on screen. A reported speed is the lowest limit that would pass it. Counting its characters is only tested.
 - **Wording.** Every call about a cue posts that cue's text and language, and there's at least one attempt and at most `--attempts`. An answer is the list of terms in a whole, well-formed reply with status 200 to one of those calls, and a cue is only left without one if no such reply came. The timeouts, the waits, the resend within an attempt and which failures are retried are only tested.
 - **Verdicts.** A cue passes just when all three checks passed it, and is unchecked just when the glossary didn't answer. One that didn't pass gets a single line, which lists each of its faults and no others, and the glossary's words can't add a line. The words for each fault, and the summary, are only tested.
 - **Exit code.** Given each language's counts, it's 3 just when a cue is unchecked or was left out, and otherwise 1 if any failed and 0 if none did. That `main` returns this for all of the languages, and the codes 2 and 4, are only tested.
 - **Order.** The collator lets cues out in order, and skips, repeats and loses none that it was given. Each is printed and counted in that order.
-- **Admission.** Each language has a gate of its own, which never has more cues outstanding than its capacity, and admits none once it's canceled. Admitting, reporting or canceling in one language leaves the other gates as they were. Reading a `cancel`, working out the capacity and waiting for the gate's answer are only tested.
+- **Admission.** Each language has a gate of its own, which never has more cues outstanding than its capacity, and admits none once it's canceled. A wait at the gate succeeds just when the gate has admitted the cue. Admitting, reporting or canceling in one language leaves the other gates as they were. Reading a `cancel`, working out the capacity, and that a wait neither hangs nor gives up early are only tested.
 - **Stages.** Cues enter in the file's order, each after a wait at its own language's gate has succeeded. Each check passes on every cue that it takes, unless its next queue refuses it, and adds only its own finding on that cue, with that language's settings. The proofs don't follow a cue through a queue, from one task to the next.
 
 These are checked on every run, which panics if one is false: every admitted cue is reported exactly once, and no language has more verdicts than cues.
