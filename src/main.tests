@@ -4,6 +4,7 @@ import server/scenarios {
   Behavior, CommandResult, HostProcess, start_command, wait, Peers, peer_address, run_command,
   set_peer, set_peer_behavior, write_file,
 }
+import ./cues
 import ./model
 import ./scene { FakeGlossary, lines, report_on, srt_file, well_timed }
 
@@ -133,6 +134,91 @@ test "overlaps and brief cues are reported" {
     }
 
     expect subcheck("-l en 17 en.srt --min-duration 1001ms").stdout.contains("cue 4")
+  })
+}
+
+// A cue that's shown for two seconds, from this second of minute 15 in this hour.
+fn cue_at(hours: Int, seconds: Int, text: Str) -> (cues.Time, cues.Time, Str) {
+  start = ((hours * 60 + 15) * 60 + seconds) * 1000
+  (cues.Time(start), cues.Time(start + 2000), text)
+}
+
+const no_answer =
+  "no answer from the glossary (not sent, because the connection failed: connection refused)"
+
+// Runs with no glossary, so every cue is unchecked. `expected` has each one's start and its faults.
+fn expect_unchecked(file: Str, expected: [(Str, Str)]) {
+  write_file("en.srt", file)
+  var report = ""
+  for index, (start, faults) in expected {
+    findings = if faults.is_empty() { "{no_answer}" } else { "{faults}; {no_answer}" }
+    report.add("en cue {index + 1} at {start} unchecked: {findings}\n")
+  }
+
+  report.add("en finished {expected.size} cues: 0 passed, 0 failed, {expected.size} unchecked\n")
+  expect run_command("--glossary http://127.0.0.1:1 --attempts 1 -l en 17 en.srt")
+    == CommandResult { exit_code: 3, stdout: report }
+}
+
+test "a wrong hour fails one cue, and not the rest of the film" {
+  with_tool(() => {
+    file = srt_file([
+      cue_at(0, 0, "Where is it?"),
+      cue_at(10, 3, "Under the stairs."),
+      cue_at(0, 6, "Thank you."),
+      cue_at(0, 9, "Go."),
+    ])
+    write_file("en.srt", file)
+    expect subcheck("-l en 17 en.srt") == CommandResult {
+      exit_code: 1,
+      stdout: lines([
+        "en cue 3 at 00:15:06,000 failed: starts before cue 2",
+        "en finished 4 cues: 3 passed, 1 failed, 0 unchecked",
+      ]),
+    }
+
+    expect_unchecked(file, [
+      ("00:15:00,000", ""),
+      ("10:15:03,000", ""),
+      ("00:15:06,000", "starts before cue 2"),
+      ("00:15:09,000", ""),
+    ])
+  })
+}
+
+test "an hour that's too early is caught, but not a later one on the last cue" {
+  with_tool(() => {
+    file = srt_file([
+      cue_at(1, 0, "Where is it?"),
+      cue_at(0, 3, "Under the stairs."),
+      cue_at(1, 6, "Thank you."),
+      cue_at(10, 9, "Go."),
+    ])
+    expect_unchecked(file, [
+      ("01:15:00,000", ""),
+      ("00:15:03,000", "starts before cue 1"),
+      ("01:15:06,000", ""),
+      ("10:15:09,000", ""),
+    ])
+  })
+}
+
+test "equal starts are in order, and an early start is listed before a cue's other faults" {
+  with_tool(() => {
+    file = srt_file([
+      (5000, 7000, "One"),
+      (5000, 7000, "Two"),
+      (4999, 7000, "Three"),
+      (20_000, 22_000, "Four"),
+      (6000, 6400, "Five"),
+    ])
+    expect_unchecked(file, [
+      ("00:00:05,000", ""),
+      ("00:00:05,000", "overlaps cue 1"),
+      ("00:00:04,999", "starts before cue 2; overlaps cue 2"),
+      ("00:00:20,000", ""),
+      ("00:00:06,000", "starts before cue 4; overlaps cue 3; too brief to see at 400 ms"),
+    ])
   })
 }
 
