@@ -3,7 +3,8 @@
 import ./cues
 import ./scene
 
-// The times are whole half seconds from a small range, so that cues often touch and overlap.
+// The times are whole half seconds from a small range, so that cues often touch, overlap, start
+// together and are out of order.
 type Start = Int where 0 <= it <= 12
 type Length = Int where 0 <= it <= 4
 
@@ -105,6 +106,10 @@ fn place(samples: [Sample], index: Int) -> Text {
 
 fn timing_findings(sample: Sample, earlier: [Sample], shortest: Shortest) -> List<Text> {
   var found = List<Text>()
+  if earlier.last() is some(previous) and not [previous.start, sample.start].is_sorted() {
+    found.push("starts before cue {earlier.size}")
+  }
+
   if earlier.find_last_where(other => half_seconds(other).has_any(half_seconds(sample)))
       is some(index) {
     found.push("overlaps cue {index + 1}")
