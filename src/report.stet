@@ -17,7 +17,8 @@ pub type Verdict = passed | failed | unchecked
 
 pub fn Checked.verdict(self) -> Verdict {
   claim (result is :passed)
-    == (@timing.overlaps is none
+    == (@timing.starts_before is none
+      and @timing.overlaps is none
       and not @timing.is_too_brief
       and @too_fast is none
       and @wording is :answered(terms)
@@ -25,7 +26,8 @@ pub fn Checked.verdict(self) -> Verdict {
   claim (result is :unchecked) == (@wording is :unanswered(_))
 
   :answered(unapproved) = @wording else return :unchecked
-  is_mistimed = @timing.overlaps is not none or @timing.is_too_brief
+  is_mistimed =
+    @timing.starts_before is not none or @timing.overlaps is not none or @timing.is_too_brief
   if is_mistimed or @too_fast is not none or not unapproved.is_empty() { :failed } else { :passed }
 }
 
@@ -59,7 +61,8 @@ fn listed(findings: [Text]) -> Text {
 fn place(cue: Cue) -> Text { "cue {cue.number} at {cues.time_text(cue.span.start)}" }
 
 fn Checked.findings(self) -> List<Text> {
-  // Each fault is listed, whatever others the cue has.
+  // Each fault is listed, whatever others the cue has. A start that's out of order comes first.
+  claim if @timing.starts_before is some(number) { result.first() == "starts before cue {number}" }
   claim if @timing.overlaps is some(number) { result.has("overlaps cue {number}") }
   claim if @timing.is_too_brief { result.has(brevity_text(@cue.span.end - @cue.span.start)) }
   claim if @too_fast is some(too_fast) { result.has(speed_text(too_fast)) }
@@ -70,12 +73,17 @@ fn Checked.findings(self) -> List<Text> {
 
   // Nothing else is, and no cue is held back without a reason.
   claim result.size
-    == [@timing.overlaps is not none, @timing.is_too_brief, @too_fast is not none].count(
-      is_fault => is_fault
-    ) + if @wording is :answered(unapproved) { unapproved.size } else { 1 }
+    == [
+      @timing.starts_before is not none,
+      @timing.overlaps is not none,
+      @timing.is_too_brief,
+      @too_fast is not none,
+    ].count(is_fault => is_fault)
+      + if @wording is :answered(unapproved) { unapproved.size } else { 1 }
   claim result.is_empty() == (@verdict() is :passed)
 
   var findings = List<Text>()
+  if @timing.starts_before is some(number) { findings.push("starts before cue {number}") }
   if @timing.overlaps is some(number) { findings.push("overlaps cue {number}") }
   if @timing.is_too_brief { findings.push(brevity_text(@cue.span.length())) }
   if @too_fast is some(too_fast) { findings.push(speed_text(too_fast)) }

@@ -4,14 +4,13 @@ import ./cues { Span }
 fn faulty_cue(take wording: glossary.Answer) -> Checked {
   Checked {
     cue: Cue { number: 1204, span: Span { start: 3_723_004, end: 3_723_104 }, text: "Hi" },
-    timing: timing.Findings { overlaps: 1201, is_too_brief: true },
+    timing: timing.Findings { starts_before: 1203, overlaps: 1201, is_too_brief: true },
     too_fast: speed.TooFast { speed: 20, limit: 17.5 },
     wording,
   }
 }
 
-const faults =
-  "overlaps cue 1201; too brief to see at 100 ms; too fast at 20.0 characters a second (limit 17.5)"
+const faults = "starts before cue 1203; overlaps cue 1201; too brief to see at 100 ms; too fast at 20.0 characters a second (limit 17.5)"
 
 test "a cue with every fault gets one line that lists them all" {
   terms: List<glossary.Term> = [

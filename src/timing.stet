@@ -1,8 +1,9 @@
-// The timing check, which catches overlaps and cues too brief to see.
+// The timing check, which catches cues out of order, overlaps and cues too brief to see.
 import ./cues { Span, Time }
 
 pub data Findings {
-  overlaps: Size?,  // The number of the nearest earlier cue that it overlaps.
+  starts_before: Size?,  // The number of the cue just before it, if that one starts later.
+  overlaps: Size?,       // The number of the nearest earlier cue that it overlaps.
   is_too_brief: Bool,
 }
 
@@ -20,6 +21,14 @@ pub fn Timeline.new() -> Timeline {
 pub fn Timeline.check(edit self, span: Span, min_duration: Duration) -> Findings {
   claim @spans == old @spans + [span]
   claim result.is_too_brief == (Duration.from_ms(span.end - span.start) < min_duration)
+
+  // Its start is compared with that of the cue just before it, and with no other.
+  claim (result.starts_before is not none)
+    == ((old @spans).last() is some(previous) and span.start < previous.start)
+  claim if result.starts_before is some(number) { number == (old @spans).size }
+
+  // So while no cue is blamed, the viewer gets them in the file's order.
+  claim if are_in_order(old @spans) { (result.starts_before is none) == are_in_order(@spans) }
 
   // A cue is only blamed for a real overlap.
   claim if result.overlaps is some(number) {
@@ -44,6 +53,9 @@ pub fn Timeline.check(edit self, span: Span, min_duration: Duration) -> Findings
     }
   }
 
+  is_out_of_order = @spans.last() is some(previous) and span.start < previous.start
+  starts_before: Size? = if is_out_of_order { @spans.size } else { none }
+
   // In a well-timed file each cue starts after all the others have ended, so there's no search.
   overlapped = if span.start >= @latest_end {
     none
@@ -54,8 +66,15 @@ pub fn Timeline.check(edit self, span: Span, min_duration: Duration) -> Findings
   @spans.push(span)
   @latest_end = max(@latest_end, span.end)
   Findings {
+    starts_before,
     overlaps: overlapped.map(index => Size(index + 1)),
     is_too_brief: Duration.from_ms(span.length()) < min_duration,
+  }
+}
+
+spec fn are_in_order(spans: [Span]) -> Bool {
+  every later in 0..spans.size {
+    every earlier in 0..later { spans[earlier].start <= spans[later].start }
   }
 }
 

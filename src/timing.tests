@@ -20,7 +20,7 @@ test "a cue with a mistyped hour doesn't spoil the ones after it" {
 }
 
 test "a cue that's never on screen is too brief, and overlaps nothing" {
-  never_shown = Findings { overlaps: none, is_too_brief: true }
+  never_shown = Findings { starts_before: none, overlaps: none, is_too_brief: true }
   expect check_all([(0, 9000), (5000, 5000), (6000, 2000)])[1..] == [never_shown, never_shown]
 }
 
