@@ -222,6 +222,53 @@ test "equal starts are in order, and an early start is listed before a cue's oth
   })
 }
 
+const cut_off_file = "1\n00:00:01,000 --> 00:00:03,000\nHi\n\n2\n00:00:04,000 --> 00:00:06,000\n"
+
+test "a file that's cut off after its last times isn't a success" {
+  with_tool(() => {
+    write_file("en.srt", cut_off_file)
+    expect subcheck("-l en 17 en.srt") == CommandResult {
+      exit_code: 1,
+      stdout: lines([
+        "en cue 2 at 00:00:04,000 failed: has no text",
+        "en finished 2 cues: 1 passed, 1 failed, 0 unchecked",
+      ]),
+    }
+
+    expect Peers.asked.map(asked => asked.text).sorted() == ["", "Hi"]
+    expect_unchecked(cut_off_file, [("00:00:01,000", ""), ("00:00:04,000", "has no text")])
+  })
+}
+
+test "tags, spaces and invisible marks aren't text, but a lone note is" {
+  with_tool(() => {
+    file = srt_file([
+      (1000, 3000, "<i> </i>"),
+      (4000, 6000, "\{\\an8\}\u{200f}"),
+      (7000, 9000, "<i>♪</i>"),
+      (10_000, 12_000, ""),
+      (11_000, 13_000, "<i></i>\nYes."),
+    ])
+    expect_unchecked(file, [
+      ("00:00:01,000", "has no text"),
+      ("00:00:04,000", "has no text"),
+      ("00:00:07,000", ""),
+      ("00:00:10,000", "has no text"),
+      ("00:00:11,000", "overlaps cue 4"),
+    ])
+  })
+}
+
+test "a cue with no text has its timing faults too, and isn't too fast" {
+  with_tool(() => {
+    expect_unchecked(srt_file([(9000, 1000, "Hi"), (5000, 4000, ""), (6000, 8000, "Bye")]), [
+      ("00:00:09,000", "ends before it starts; no time to read it"),
+      ("00:00:05,000", "starts before cue 1; ends before it starts; has no text"),
+      ("00:00:06,000", ""),
+    ])
+  })
+}
+
 test "each language has its own reading speed, and tags don't count" {
   with_tool(() => {
     write_file("a.srt", srt_file([(0, 1000, "<i>Twelve</i>\nlong..")]))
