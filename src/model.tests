@@ -17,6 +17,7 @@ pub table Words | written: Str                         | seen: Str              
   flaky         | "flaky"                              | "flaky"                              | 5
   silent        | "silent"                             | "silent"                             | 6
   empty         | ""                                   | ""                                   | 0
+  invisible     | "<i> </i>\n\u{200f} \u{200b}"        | "\n\u{200f} \u{200b}"                | 0
   two_lines     | "<i>\"Ou\u{300} ?\" \n 12</i>"       | "\"Ou\u{300} ?\"\n12"                | 8
   japanese      | "\{\\an8\}メールです"                | "メールです"                         | 5
   right_to_left | "\u{202b}שלום\u{202c}\n👩\u{200d}🚀" | "\u{202b}שלום\u{202c}\n👩\u{200d}🚀" | 5
@@ -120,6 +121,7 @@ fn timing_findings(sample: Sample, earlier: [Sample], shortest: Shortest) -> Lis
 }
 
 fn speed_findings(sample: Sample, limit: Limit) -> List<Text> {
+  if sample.words.characters == 0 { return ["has no text"] }
   if sample.words.characters * 20 <= sample.length * limit.tenths { return [] }
   if sample.length == 0 { return ["no time to read it"] }
 

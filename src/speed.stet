@@ -15,8 +15,8 @@ pub fn check(cue: Cue, limit: Limit) -> TooFast? {
   spec tenths = character_count(cue.text) * 10
   spec length_ms = cue.span.end - cue.span.start
 
-  // It's this cue's text that has to be read, in this cue's time, at this limit.
-  claim (result is none) == (tenths == 0 or tenths * 1000 <= limit.units * length_ms)
+  // A cue passes just when it has text, and that can be read in this cue's time, at this limit.
+  claim (result is none) == (tenths > 0 and tenths * 1000 <= limit.units * length_ms)
 
   // The editor is shown that limit, and the least that would let the cue pass, if any would.
   claim if result is some(too_fast) {
