@@ -5,7 +5,6 @@
 - **Which of two overlapping cues fails?** The one that's later in the file. Its finding names the other.
 - **How brief is too brief?** The spec gives no figure. The default is 833 ms, which is 20 frames of film, and the editor can change it.
 - **What if a line could be either a cue's text or the next cue's mistyped times?** The file is refused, since that's safer than passing a cue unchecked. So a real caption such as `10:30:00 -> 11:00:00` is refused too, and has to be reworded. Times that are further gone, such as `00:00:02 - 00:00:03` or ones in full-width digits, are still read as text if the blank line before them is missing too.
-- **Should a cue with no text fail?** The spec doesn't say. It has nothing to read, so it passes if its timing does and the glossary approves. That includes the last cue of a file that was cut off just after its times.
 - **Should a run be refused if it could use up the system's open files?** It isn't. If `--calls` times the number of languages is near the hard limit (`ulimit -Hn`), one language's stalled calls can leave another's cues unchecked, which breaks rule 5. The defaults are far below that.
 
 ## Rules that must always hold
@@ -16,7 +15,7 @@
 5. Canceling one language, or its glossary calls going wrong, changes nothing in another's report.
 6. However slow the glossary is, only a limited number of cues are in the pipeline, and the run ends.
 7. The run reports success only if every cue of every language passed.
-8. A cue never passes if it starts before the cue just before it, and no other cue is blamed for that.
+8. A cue never passes if it has no text, or starts before the cue just before it, and no other cue is blamed for either.
 
 ## Other rules that a user would notice
 - A cue's number in the report is its position in the file, whatever number the file gives it.
@@ -28,6 +27,7 @@
 - A cue that ends when or before it starts is a timing fault and not a malformed file. It overlaps nothing, and any text in it is also too fast to read.
 - A character is what a viewer sees as one. Spaces and punctuation count. Line breaks, spaces at the ends of a line, invisible marks and the tags `<b>`, `<i>`, `<s>`, `<u>`, `<font>` and `{\…}` don't.
 - A tag's name may be followed by attributes such as `color=red`, but not by plain words. So `<I think so>` is text, as is anything else in brackets.
+- A cue with no characters fails with `has no text`, after its timing faults and before the glossary's. A lone `♪` is text. The file isn't refused, and the cue can still overlap or be too brief.
 - A limit may have one decimal place. A cue that's exactly at it passes, and a reported speed is rounded up.
 - The glossary is asked about every cue, even one that has already failed another check.
 - The wait before a retry starts at up to 200 ms and doubles. Retry-After is obeyed, but no wait is over 30 s.

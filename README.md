@@ -2,7 +2,7 @@
 Checks a film's subtitles in several languages at once. Each language is a SubRip (.srt) file in UTF-8, and its cues pass through three concurrent checks, joined by queues of limited size:
 
 - **Timing** catches a cue that starts before the one just before it in the file, overlaps an earlier one, or is too brief to see. Of two that are out of order, the later in the file fails and names the other, though either may have the wrong time. A wrong time that leaves the starts in order, such as a later hour on the last cue, isn't caught this way.
-- **Reading speed** compares characters per second with your limit for that language.
+- **Reading speed** compares characters per second with your limit for that language, and catches a cue that has no text, or only tags, spaces and invisible marks.
 - **Approved wording** asks a glossary service over HTTP. Slow or failed calls are retried, and a cue that never gets an answer is marked unchecked.
 
 ## Running it
@@ -57,7 +57,7 @@ A timeout, which covers the whole reply, a broken connection, an unreadable repl
 These are proved. Each ends with where its proof stops.
 - **Files.** Each paragraph of a file becomes one cue, in order, with the times on its second line and all of its other text. A file is refused just when it has no paragraphs, one doesn't begin with a number and times, or a line of text looks like times. A pipeline gets all of a file's cues. Splitting the file into lines, reading the times and settings, putting a cue's text together without its tags and deciding what looks like times are only tested, the last with each one-character slip of several kinds. Times that are mangled enough, with no blank line before them, are still read as text.
 - **Timing.** A cue is blamed for its start just when that's earlier than the start of the cue just before it, and that cue is named. So until one is blamed, all of the starts are in order. A cue is blamed for an overlap just when it shares a moment on screen with an earlier one, and the nearest such cue is named. It's too brief just when it's shorter than the minimum.
-- **Speed.** A cue passes just when it has nothing to read, or a viewer who reads at the limit can finish it in its time on screen. A reported speed is the lowest limit that would pass it. Counting its characters is only tested.
+- **Speed.** A cue passes just when it has characters to read, and a viewer who reads at the limit can finish them in its time on screen. It's blamed for having no text just when it has none. A reported speed is the lowest limit that would pass it. Counting its characters is only tested.
 - **Wording.** Every call about a cue posts that cue's text and language, and there's at least one attempt and at most `--attempts`. An answer is the list of terms in a whole, well-formed reply with status 200 to one of those calls, and a cue is only left without one if no such reply came. The timeouts, the waits, the resend within an attempt and which failures are retried are only tested.
 - **Verdicts.** A cue passes just when all three checks passed it, and is unchecked just when the glossary didn't answer. One that didn't pass gets a single line, which lists each of its faults and no others, and the glossary's words can't add a line. The words for each fault, and the summary, are only tested.
 - **Exit code.** Given each language's counts, it's 3 just when a cue is unchecked or was left out, and otherwise 1 if any failed and 0 if none did. That `main` returns this for all of the languages, and the codes 2 and 4, are only tested.

@@ -6,7 +6,7 @@ fn checked_cue(number: Size) -> Checked {
   Checked {
     cue: Cue { number, span: Span { start: 0, end: 1000 }, text: "" },
     timing: timing.Findings { starts_before: none, overlaps: none, is_too_brief: false },
-    too_fast: none,
+    reading: none,
     wording: :answered([]),
   }
 }

@@ -32,7 +32,7 @@ pub fn Config.capacity(self) -> Int { 3 * @queue_size + @calls }
 
 // A cue after the first check, and after the second.
 data Timed { cue: Cue, timing: timing.Findings }
-data Paced { cue: Cue, timing: timing.Findings, too_fast: speed.TooFast? }
+data Paced { cue: Cue, timing: timing.Findings, reading: speed.Fault? }
 
 shared port TimingQueue = Queue<Cue> { handle }
 shared port SpeedQueue = Queue<Timed> { handle }
@@ -134,11 +134,11 @@ fn check_speed(limit: speed.Limit) {
   claim before queue.pop<Timed>(_) { queue.pop.calls.size == queue.put.calls.size }
   claim before queue.put<Paced>(_, paced) {
     last queue.pop<Timed>(_) returned :ok(Timed { cue, timing })
-      and paced == Paced { cue, timing, too_fast: speed.check(cue, limit) }
+      and paced == Paced { cue, timing, reading: speed.check(cue, limit) }
   }
 
   while queue.pop(speed_queue) is :ok(Timed { cue, timing }) {
-    paced = Paced { cue, timing, too_fast: speed.check(cue, limit) }
+    paced = Paced { cue, timing, reading: speed.check(cue, limit) }
     if not queue.put(wording_queue, paced) { break }
   }
 
@@ -158,16 +158,16 @@ fn ask_glossary(language: Str, glossary: Glossary) {
   claim queue.put returned false or last queue.pop<Paced>(_) returned :done | :not_yet
   claim before queue.pop<Paced>(_) { queue.pop.calls.size == queue.put.calls.size }
   claim before queue.put<Checked>(_, checked) {
-    last queue.pop<Paced>(_) returned :ok(Paced { cue, timing, too_fast })
+    last queue.pop<Paced>(_) returned :ok(Paced { cue, timing, reading })
       and last Glossary.check(_, asked_language, text) returned wording
       and asked_language == language
       and text == cue.text
-      and checked == Checked { cue, timing, too_fast, wording }
+      and checked == Checked { cue, timing, reading, wording }
   }
 
-  while queue.pop(wording_queue) is :ok(Paced { cue, timing, too_fast }) {
+  while queue.pop(wording_queue) is :ok(Paced { cue, timing, reading }) {
     wording = glossary.check(language, cue.text)
-    if not queue.put(report_queue, Checked { cue, timing, too_fast, wording }) { break }
+    if not queue.put(report_queue, Checked { cue, timing, reading, wording }) { break }
   }
 }
 

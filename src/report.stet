@@ -9,7 +9,7 @@ import ./timing
 pub data Checked {
   cue: Cue,
   timing: timing.Findings,
-  too_fast: speed.TooFast?,
+  reading: speed.Fault?,
   wording: glossary.Answer,
 }
 
@@ -20,7 +20,7 @@ pub fn Checked.verdict(self) -> Verdict {
     == (@timing.starts_before is none
       and @timing.overlaps is none
       and not @timing.is_too_brief
-      and @too_fast is none
+      and @reading is none
       and @wording is :answered(terms)
       and terms.is_empty())
   claim (result is :unchecked) == (@wording is :unanswered(_))
@@ -28,7 +28,7 @@ pub fn Checked.verdict(self) -> Verdict {
   :answered(unapproved) = @wording else return :unchecked
   is_mistimed =
     @timing.starts_before is not none or @timing.overlaps is not none or @timing.is_too_brief
-  if is_mistimed or @too_fast is not none or not unapproved.is_empty() { :failed } else { :passed }
+  if is_mistimed or @reading is not none or not unapproved.is_empty() { :failed } else { :passed }
 }
 
 // Returns none for a cue that passed.
@@ -65,7 +65,7 @@ fn Checked.findings(self) -> List<Text> {
   claim if @timing.starts_before is some(number) { result.first() == "starts before cue {number}" }
   claim if @timing.overlaps is some(number) { result.has("overlaps cue {number}") }
   claim if @timing.is_too_brief { result.has(brevity_text(@cue.span.end - @cue.span.start)) }
-  claim if @too_fast is some(too_fast) { result.has(speed_text(too_fast)) }
+  claim if @reading is some(fault) { result.has(reading_text(fault)) }
   claim match @wording {
     :answered(unapproved) => every term in unapproved { result.has(term_text(term)) }
     :unanswered(reason) => result.has("no answer from the glossary ({reason})")
@@ -77,7 +77,7 @@ fn Checked.findings(self) -> List<Text> {
       @timing.starts_before is not none,
       @timing.overlaps is not none,
       @timing.is_too_brief,
-      @too_fast is not none,
+      @reading is not none,
     ].count(is_fault => is_fault)
       + if @wording is :answered(unapproved) { unapproved.size } else { 1 }
   claim result.is_empty() == (@verdict() is :passed)
@@ -86,7 +86,7 @@ fn Checked.findings(self) -> List<Text> {
   if @timing.starts_before is some(number) { findings.push("starts before cue {number}") }
   if @timing.overlaps is some(number) { findings.push("overlaps cue {number}") }
   if @timing.is_too_brief { findings.push(brevity_text(@cue.span.length())) }
-  if @too_fast is some(too_fast) { findings.push(speed_text(too_fast)) }
+  if @reading is some(fault) { findings.push(reading_text(fault)) }
   match @wording {
     :answered(unapproved) => for term in unapproved { findings.push(term_text(term)) }
     :unanswered(reason) => findings.push("no answer from the glossary ({reason})")
@@ -99,7 +99,8 @@ fn brevity_text(length: Int) -> Text {
   if length < 0 { "ends before it starts" } else { "too brief to see at {length} ms" }
 }
 
-fn speed_text(too_fast: speed.TooFast) -> Text {
+fn reading_text(fault: speed.Fault) -> Text {
+  :too_fast(too_fast) = fault else return "has no text"
   needed = too_fast.speed else return "no time to read it"
   "too fast at {needed} characters a second (limit {too_fast.limit})"
 }

@@ -1,4 +1,5 @@
-// The reading speed check, which compares characters per second with the editor's limit.
+// The reading speed check, which compares characters per second with the editor's limit, and
+// catches a cue with no characters.
 import unicode
 import ./cues { Cue }
 
@@ -11,15 +12,18 @@ pub data TooFast {
   limit: Limit,
 }
 
-pub fn check(cue: Cue, limit: Limit) -> TooFast? {
+pub type Fault = no_text | too_fast(TooFast)
+
+pub fn check(cue: Cue, limit: Limit) -> Fault? {
   spec tenths = character_count(cue.text) * 10
   spec length_ms = cue.span.end - cue.span.start
 
   // A cue passes just when it has text, and that can be read in this cue's time, at this limit.
   claim (result is none) == (tenths > 0 and tenths * 1000 <= limit.units * length_ms)
+  claim (result == :no_text) == (tenths == 0)
 
   // The editor is shown that limit, and the least that would let the cue pass, if any would.
-  claim if result is some(too_fast) {
+  claim if result is some(:too_fast(too_fast)) {
     too_fast.limit == limit
       and if too_fast.speed is some(speed) {
         length_ms > 0 and (speed.units - 1) * length_ms < tenths * 1000 <= speed.units * length_ms
@@ -46,17 +50,17 @@ fn is_visible(grapheme: Str) -> Bool {
   grapheme.char_list().any(c => not unicode.is_default_ignorable(c))
 }
 
-fn compare(characters: Size, length_ms: Int, limit: Limit) -> TooFast? {
-  // A cue passes just when there's nothing to read, or a viewer who reads at the limit finishes it.
+fn compare(characters: Size, length_ms: Int, limit: Limit) -> Fault? {
+  // A cue passes just when there's text to read, and a viewer who reads at the limit finishes it.
   // A Speed's units are tenths.
-  claim (result is none) == (characters == 0 or characters * 10 * 1000 <= limit.units * length_ms)
+  claim (result is none) == (characters > 0 and characters * 10 * 1000 <= limit.units * length_ms)
 
   // The editor is never shown a speed that looks as if it were allowed.
-  claim if result is some(too_fast) and too_fast.speed is some(speed) { speed > limit }
+  claim if result is some(:too_fast(too_fast)) and too_fast.speed is some(speed) { speed > limit }
 
-  if characters == 0 { return none }
-  if length_ms <= 0 { return TooFast { speed: none, limit } }
+  if characters == 0 { return :no_text }
+  if length_ms <= 0 { return :too_fast(TooFast { speed: none, limit }) }
 
   speed = Speed.units((characters * 10 * 1000).ceil_div(length_ms))
-  if speed > limit { TooFast { speed, limit } } else { none }
+  if speed > limit { :too_fast(TooFast { speed, limit }) } else { none }
 }

@@ -58,10 +58,11 @@ test "the count is a cue's glyphs, and the spaces between those on one line" (li
 
 test compare {
   34, 2000, 17   => none
-  34, 1999, 17   => TooFast { speed: 17.1, limit: 17 }
+  34, 1999, 17   => :too_fast(TooFast { speed: 17.1, limit: 17 })
   35, 2000, 17.5 => none
-  36, 2000, 17.5 => TooFast { speed: 18, limit: 17.5 }
-  1, 0, 17       => TooFast { speed: none, limit: 17 }
-  1, -5, 17      => TooFast { speed: none, limit: 17 }
-  0, -5, 17      => none
+  36, 2000, 17.5 => :too_fast(TooFast { speed: 18, limit: 17.5 })
+  1, 0, 17       => :too_fast(TooFast { speed: none, limit: 17 })
+  1, -5, 17      => :too_fast(TooFast { speed: none, limit: 17 })
+  0, -5, 17      => :no_text
+  0, 2000, 17    => :no_text
 }
