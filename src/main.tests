@@ -1,5 +1,6 @@
 // These tests run the real main on a simulated machine.
 import sim
+import unix { FakeProcess, Process }
 import server/scenarios {
   Behavior, CommandResult, HostProcess, start_command, wait, Peers, peer_address, run_command,
   set_peer, set_peer_behavior, write_file,
@@ -10,6 +11,7 @@ import ./scene { FakeGlossary, lines, report_on, srt_file, well_timed }
 
 with scenarios
 with Peers = FakeGlossary {}
+with Process = FakeProcess.new()
 
 const good_file = "1\n00:00:01,000 --> 00:00:03,000\nHello.\n"
 
@@ -493,6 +495,52 @@ test "each language makes as many calls at once as the editor allows" {
     wait(500ms)
     expect Peers.asked.map(asked => asked.language).sorted() == ["en", "en", "en", "fr", "fr", "fr"]
     expect process.wait_for_exit(1m) == 0
+  })
+}
+
+// ## Open files
+
+type Cues = Int where 1 <= it <= 6
+type CueCounts = List<Cues> where 1 <= it.size <= 4
+type Calls = Int where 1 <= it <= 8
+type FileLimit = Int where 12 <= it <= 64
+
+// The simulated machine enforces no limit, so this counts the calls that are open at once, and
+// holds them to README.md's rule. test/open_files.py tries that rule on real limits.
+test "a run is refused just when its calls might not fit, and is told the most that would" (
+  cue_counts: CueCounts,
+  calls: Calls,
+  limit: FileLimit,
+) {
+  with_tool(() => {
+    Process.limits[:files] = (limit, limit)
+    var arguments = "--calls {calls}"
+    for index, count in cue_counts {
+      write_file("{index}.srt", well_timed(List.filled(count, "slow")))
+      arguments.add(" -l x{index} 17 {index}.srt")
+    }
+
+    // Round n gives each language its nth call, if it has that many cues.
+    var needed = 16, fitting_rounds = 0
+    for round in 1..=calls {
+      needed += 2 * cue_counts.count(count => count >= round)
+      if needed <= limit { fitting_rounds = round }
+    }
+
+    run = subcheck(arguments)
+    at_once = Peers.asked.count(asked => asked.at - Peers.asked[0].at < 500ms)
+    if needed <= limit {
+      expect run.exit_code == 0 and 16 + 2 * at_once == needed
+    } else {
+      expect at_once == 0
+      expect run == refusal(
+        if fitting_rounds == 0 {
+          "no value of --calls would fit the limit on open files (ulimit -Hn), so raise it or give fewer languages"
+        } else {
+          "--calls is too high for the limit on open files (ulimit -Hn), and the largest value that would fit is {fitting_rounds}"
+        }
+      )
+    }
   })
 }
 

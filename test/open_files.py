@@ -5,12 +5,16 @@ import json
 import os
 import re
 import resource
+import ssl
 import subprocess
 import sys
 import threading
 import time
 from http.server import BaseHTTPRequestHandler, ThreadingHTTPServer
 from pathlib import Path
+
+# These are opened first, so that their numbers are below the program's limit.
+SPARE_FILES = [os.open(os.devnull, os.O_RDONLY) for _ in range(150)]
 
 
 class Handler(BaseHTTPRequestHandler):
@@ -37,15 +41,27 @@ class Handler(BaseHTTPRequestHandler):
 class Glossary(ThreadingHTTPServer):
     request_queue_size = 2048
 
-    def __init__(self):
+    def __init__(self, scheme):
         super().__init__(("127.0.0.1", 0), Handler)
         self.arrived = threading.Semaphore(0)
-        self.url = f"http://127.0.0.1:{self.server_port}"
+        self.url = f"{scheme}://127.0.0.1:{self.server_port}"
+        if scheme == "https":
+            tls = ssl.SSLContext(ssl.PROTOCOL_TLS_SERVER)
+            tls.load_cert_chain("cert.pem", "key.pem")
+            self.socket = tls.wrap_socket(self.socket, server_side=True, do_handshake_on_connect=False)
+
         threading.Thread(target=self.serve_forever, args=[0.05], daemon=True).start()
 
     def __exit__(self, *_):
         self.shutdown()
         self.server_close()
+
+
+def trust_new_certificate():
+    command = """openssl req -x509 -newkey rsa:2048 -nodes -keyout key.pem -out cert.pem -subj /CN=test
+        -addext subjectAltName=IP:127.0.0.1 -addext basicConstraints=critical,CA:FALSE"""
+    subprocess.run(command.split(), check=True, capture_output=True)
+    os.environ["SSL_CERT_FILE"] = os.path.abspath("cert.pem")
 
 
 def write_film(cue_count):
@@ -56,20 +72,21 @@ def write_film(cue_count):
     Path("film.srt").write_text("\n".join(cues))
 
 
-def run(calls, languages, cues, limit):
+def run(calls, languages, cues, limit, scheme="http", soft_limit=None, inherited=0):
     """Stalls every language but French, which comes last, and expects French to be unaffected.
 
     Returns the message if the run is refused, and otherwise None.
     """
     write_film(cues)
-    with Glossary() as glossary:
+    with Glossary(scheme) as glossary:
         command = [os.environ["PROGRAM"], "--glossary", glossary.url, "--timeout", "100s"]
         command += ["--calls", str(calls)]
         for language in [f"x{n}" for n in range(1, languages)] + ["fr"]:
             command += ["-l", language, "17", "film.srt"]
 
+        limits = f"ulimit -Sn {soft_limit or limit} && ulimit -Hn {limit}"
         process = subprocess.Popen(
-            ["sh", "-c", f'ulimit -n {limit} && exec "$@"', "sh", *command],
+            ["sh", "-c", f'{limits} && exec "$@"', "sh", *command], pass_fds=SPARE_FILES[:inherited],
             stdin=subprocess.DEVNULL, stdout=subprocess.PIPE, stderr=subprocess.PIPE, text=True,
         )
         try:
@@ -100,6 +117,26 @@ def test_stalled_languages():
     assert run(calls=16, languages=30, cues=1500, limit=1024) is None
 
 
+def test_largest_value(scheme):
+    """The value that a refusal gives is safe, and is the last one that's accepted."""
+    for languages, limit, inherited in [(1, 20, 0), (2, 40, 0), (3, 256, 0), (2, 170, 150), (7, 1024, 150)]:
+        setup = dict(languages=languages, cues=200, limit=limit, scheme=scheme, inherited=inherited)
+        largest = largest_value(run(calls=200, **setup))
+        assert run(calls=largest, **setup) is None, setup
+        assert largest_value(run(calls=largest + 1, **setup)) == largest, setup
+
+
+def test_runs_that_fit(scheme):
+    assert run(calls=4, languages=30, cues=20, limit=256, scheme=scheme) is None
+    assert run(calls=4294967295, languages=3, cues=2, limit=64, scheme=scheme) is None
+    assert run(calls=40, languages=5, cues=100, limit=1024, soft_limit=64, scheme=scheme) is None
+
+
+def test_no_value_fits(scheme):
+    refusal = run(calls=1, languages=70, cues=2, limit=64, scheme=scheme)
+    assert refusal.startswith("subcheck: no value of --calls would fit"), refusal
+
+
 # The glossary needs a file for each of the program's connections.
 _, own_limit = resource.getrlimit(resource.RLIMIT_NOFILE)
 if 0 <= own_limit < 2048:
@@ -107,4 +144,10 @@ if 0 <= own_limit < 2048:
     sys.exit()
 
 resource.setrlimit(resource.RLIMIT_NOFILE, (2048, own_limit))
+trust_new_certificate()
+for scheme in ["http", "https"]:
+    test_runs_that_fit(scheme)
+    test_largest_value(scheme)
+    test_no_value_fits(scheme)
+
 test_stalled_languages()
