@@ -5,14 +5,14 @@
 - **Which of two overlapping cues fails?** The one that's later in the file. Its finding names the other.
 - **How brief is too brief?** The spec gives no figure. The default is 833 ms, which is 20 frames of film, and the editor can change it.
 - **What if a line could be either a cue's text or the next cue's mistyped times?** The file is refused, since that's safer than passing a cue unchecked. So a real caption such as `10:30:00 -> 11:00:00` is refused too, and has to be reworded. Times that are further gone, such as `00:00:02 - 00:00:03` or ones in full-width digits, are still read as text if the blank line before them is missing too.
-- **Should a run be refused if it could use up the system's open files?** It isn't. If `--calls` times the number of languages is near the hard limit (`ulimit -Hn`), one language's stalled calls can leave another's cues unchecked, which breaks rule 5. The defaults are far below that.
+- **Should the margin of open files allow for a host with many addresses?** While a host is slow to accept, a call tries up to four of its addresses at once, each with a file. The margin allows two, since 30 languages at the defaults have to run under a limit of 256. So a run that's near its limit could still use up its files on such a host.
 
 ## Rules that must always hold
 1. A cue passes only if timing, reading speed and the glossary all passed it. One that the glossary never answered for is marked unchecked.
 2. No overlap, no cue too brief to see and no cue too fast to read gets through, and a good cue isn't blamed for one.
 3. A language's findings come out in cue order, and every cue that entered the pipeline is accounted for exactly once. Unless I cancel it, that's every cue in its file.
 4. Once I cancel a language, none of its cues enters the pipeline. Those already in it are finished, and I'm told where it stopped.
-5. Canceling one language, or its glossary calls going wrong, changes nothing in another's report.
+5. Canceling one language, or its glossary calls going wrong, changes nothing in another's report. A run whose stalled calls could use up the open files is refused before any call.
 6. However slow the glossary is, only a limited number of cues are in the pipeline, and the run ends.
 7. The run reports success only if every cue of every language passed.
 8. A cue never passes if it has no text, or starts before the cue just before it, and no other cue is blamed for either.
@@ -20,6 +20,7 @@
 ## Other rules that a user would notice
 - A cue's number in the report is its position in the file, whatever number the file gives it.
 - Every file is read before any check starts. One that's missing, malformed, not UTF-8 or without cues stops the whole run, and so does a language that's given twice.
+- A mistake in a file or an option is reported ahead of a `--calls` that's too high. If the system gives no limit on open files, no run is refused for it, and if it doesn't list them in /proc, inherited ones aren't counted.
 - A line of text that looks like a cue's times, even mistyped ones, makes the file malformed, since a blank line is probably missing. A well-formed time or `-->` looks like that if there's any other sign with it. So do three lesser signs: a bare number on the line before, another arrow such as `->` or a `-` at the end, or a time such as 0:00:02.
 - Only settings may follow a cue's end time on its line, and they're ignored. They are SubRip's `X1`, `X2`, `Y1` and `Y2` and WebVTT's `align`, `line`, `position`, `size` and `vertical`, each with a number or one of WebVTT's keywords, as in `X1:40` or `align:start`.
 - `starts before cue N` comes first on a cue's line, and any overlap is still reported after it. The cue before is compared whatever its own faults, and equal starts are in order.

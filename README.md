@@ -38,9 +38,16 @@ Since it reads standard input, add `< /dev/null` to run it in a shell's backgrou
 |-|-|
 | 0 | Every cue of every language passed |
 | 1 | Every cue was checked, and some failed |
-| 2 | An option or a file is wrong, and nothing was checked |
+| 2 | An option or a file is wrong, or `--calls` is too high, and nothing was checked |
 | 3 | Some cues are unchecked, or were left out by a cancel. Others may have failed |
 | 4 | The report couldn't be written |
+
+### The limit on open files
+All languages share the files that the system lets subcheck open, so it refuses a run whose calls could use them up. The message gives the largest `--calls` that would fit, or says that none would.
+
+Each language counts for `--calls` calls, or for its number of cues if that's less. The hard limit (`ulimit -Hn`) has to allow **two files for each call, and 16 more**, over http or https. So a limit of 256 allows 120 calls, which is 30 languages at the defaults, and one of 1,024 allows 504. A lower soft limit doesn't matter, since subcheck raises it.
+
+If subcheck inherits open files from the program that starts it, fewer calls may fit. Beside the files that are open at its start, there has to be one for each call, a second for each of the first 48 calls, and 8 more.
 
 ## The glossary service
 For each cue, subcheck sends `POST /check` below the `--glossary` address. The text has no formatting tags, and keeps its line breaks. The call changes nothing, so it may be repeated.
@@ -63,8 +70,9 @@ These are proved. Each ends with where its proof stops.
 - **Exit code.** Given each language's counts, it's 3 just when a cue is unchecked or was left out, and otherwise 1 if any failed and 0 if none did. That `main` returns this for all of the languages, and the codes 2 and 4, are only tested.
 - **Order.** The collator lets cues out in order, and skips, repeats and loses none that it was given. Each is printed and counted in that order.
 - **Admission.** Each language has a gate of its own, which never has more cues outstanding than its capacity, and admits none once it's canceled. A wait at the gate succeeds just when the gate has admitted the cue. Admitting, reporting or canceling in one language leaves the other gates as they were. Reading a `cancel`, working out the capacity, and that a wait neither hangs nor gives up early are only tested.
+- **Open files.** No pipeline starts unless all of the languages' calls, counted as above, fit in the room that was found for them. The search for the largest `--calls` finds one that fits, if any does, and misses no larger one up to yours. Working out the room from the system's limit, that the margin is enough, that a language makes no more calls than were counted, and the refusal and its message are only tested.
 - **Stages.** Cues enter in the file's order, each after a wait at its own language's gate has succeeded. Each check passes on every cue that it takes, unless its next queue refuses it, and adds only its own finding on that cue, with that language's settings. The proofs don't follow a cue through a queue, from one task to the next.
 
 These are checked on every run, which panics if one is false: every admitted cue is reported exactly once, and no language has more verdicts than cues.
 
-The rest is only tested: the options, that each language gets its own file and limit, and the tasks and queues that join the stages. That includes that a canceled language drains, that languages don't hold each other up and that the run ends. The tests run the whole program against a fake glossary that stalls, fails and answers out of order. They compare generated runs with a plain model, with up to three languages, each with its own limit, text in several scripts and lines, and cancels of any of them. A script in test/, which needs Python 3, runs the built program over real connections, though only by plain http.
+The rest is only tested: the options, that each language gets its own file and limit, and the tasks and queues that join the stages. That includes that a canceled language drains, that languages don't hold each other up and that the run ends. The tests run the whole program against a fake glossary that stalls, fails and answers out of order. They compare generated runs with a plain model, with up to three languages, each with its own limit, text in several scripts and lines, and cancels of any of them. The scripts in test/, which need Python 3 and `openssl`, run the built program over real connections. One stalls all but one language under real limits on open files, by http and https, though only to a host with one address.

@@ -11,6 +11,7 @@ import ./commands
 import ./cues { Cue }
 import ./gates { AllGates, Gates }
 import ./glossary
+import ./open_files
 import ./pipeline
 import ./report
 import ./speed
@@ -68,13 +69,45 @@ fn configured_glossary(options: Options) -> glossary.Glossary {
   }
 }
 
+const file_limit = "the limit on open files (ulimit -Hn)"
+
+fn check_calls(tracks: [pipeline.Track], calls: pipeline.Count, room: Int) {
+  // There's room for every language to make all of its calls at once, even if none of them ends.
+  claim if succeeds {
+    tracks.sum(track => min(Int(calls), track.cues.size)) <= room
+  }
+
+  most = open_files.most_calls(calls, tracks.map(track => track.cues.size), room)
+  if most == calls { return }
+
+  fail Failure.bad_input(
+    if most == 0 {
+      "no value of --calls would fit {file_limit}, so raise it or give fewer languages"
+    } else {
+      "--calls is too high for {file_limit}, and the largest value that would fit is {most}"
+    }
+  )
+}
+
 fn run(options: Options) -> u8 {
   // A pipeline gets all of a file's cues, just as they were read.
   claim before pipeline.run(track, _) {
     any read_cues(_) returned cues { track.cues == cues }
   }
 
-  // Every file is read first, so that a mistake in one is reported at once.
+  // None starts until its calls are known to fit beside those of the others.
+  claim before pipeline.run(track, config) {
+    last check_calls(checked, calls, allowed) returned _
+      and checked.has(track)
+      and calls == config.calls
+      and last open_files.room_for_calls returned found
+      and allowed == found
+  }
+
+  // This comes first, since reading large files makes the runtime open more of its own.
+  room = open_files.room_for_calls() catch e { fail Failure.bad_input(e.unquoted()) }
+
+  // Every file is read before any check, so that a mistake in one is reported at once.
   tracks = options.languages.map(((language, limit, file)) => pipeline.Track {
     language,
     limit,
@@ -88,6 +121,7 @@ fn run(options: Options) -> u8 {
     calls: options.calls,
   }
 
+  check_calls(tracks, config.calls, room)
   all_gates = AllGates.new(tracks.map(track => track.language), config.capacity())
 
   // The pool is quiet because the report says why a cue is unchecked.

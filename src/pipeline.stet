@@ -147,6 +147,7 @@ fn check_speed(limit: speed.Limit) {
 
 // Several tasks share this stage, so cues can leave it out of order.
 fn check_wording(track: Track, config: Config) {
+  // Each task makes one call at a time, and main has only made sure of open files for this many.
   tasks.each_index(
     min(Int(config.calls), track.cues.size),
     _ => ask_glossary(track.language, config.glossary),

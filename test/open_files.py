@@ -119,8 +119,14 @@ def test_stalled_languages():
 
 def test_largest_value(scheme):
     """The value that a refusal gives is safe, and is the last one that's accepted."""
-    for languages, limit, inherited in [(1, 20, 0), (2, 40, 0), (3, 256, 0), (2, 170, 150), (7, 1024, 150)]:
-        setup = dict(languages=languages, cues=200, limit=limit, scheme=scheme, inherited=inherited)
+    for setup in [
+        dict(languages=1, cues=20, limit=20, scheme=scheme),
+        dict(languages=2, cues=40, limit=40, scheme=scheme),
+        dict(languages=3, cues=200, limit=256, scheme=scheme),
+        dict(languages=2, cues=20, limit=170, scheme=scheme, inherited=150),
+        dict(languages=4, cues=40, limit=256, scheme=scheme, inherited=150),
+        dict(languages=7, cues=200, limit=1024, scheme=scheme, inherited=150),
+    ]:
         largest = largest_value(run(calls=200, **setup))
         assert run(calls=largest, **setup) is None, setup
         assert largest_value(run(calls=largest + 1, **setup)) == largest, setup
@@ -128,6 +134,7 @@ def test_largest_value(scheme):
 
 def test_runs_that_fit(scheme):
     assert run(calls=4, languages=30, cues=20, limit=256, scheme=scheme) is None
+    assert run(calls=4, languages=30, cues=20, limit=256, scheme=scheme, inherited=20) is None
     assert run(calls=4294967295, languages=3, cues=2, limit=64, scheme=scheme) is None
     assert run(calls=40, languages=5, cues=100, limit=1024, soft_limit=64, scheme=scheme) is None
 
