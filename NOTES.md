@@ -1,10 +1,6 @@
 # Notes
 
 ## Open questions about the spec
-- **Is a cue "failed" or "unchecked" if it has a fault and the glossary never answered for it?** The spec says that one the glossary never answered for is marked unchecked, so it's unchecked. Its faults are listed all the same.
-- **Which of two overlapping cues fails?** The one that's later in the file. Its finding names the other.
-- **How brief is too brief?** The spec gives no figure. The default is 833 ms, which is 20 frames of film, and the editor can change it.
-- **What if a line could be either a cue's text or the next cue's mistyped times?** The file is refused, since that's safer than passing a cue unchecked. So a real caption such as `10:30:00 -> 11:00:00` is refused too, and has to be reworded. Times that are further gone, such as `00:00:02 - 00:00:03` or ones in full-width digits, are still read as text if the blank line before them is missing too.
 - **Should the margin of open files allow for a host with many addresses?** While a host is slow to accept, a call tries up to four of its addresses at once, each with a file. The margin allows two, since 30 languages at the defaults have to run under a limit of 256. So a run that's near its limit could still use up its files on such a host.
 
 ## Rules that must always hold
@@ -18,13 +14,16 @@
 8. A cue never passes if it has no text, or starts before the cue just before it, and no other cue is blamed for either.
 
 ## Other rules that a user would notice
+- A cue with faults and no answer from the glossary is unchecked, and its faults are listed all the same.
 - A cue's number in the report is its position in the file, whatever number the file gives it.
 - Every file is read before any check starts. One that's missing, malformed, not UTF-8 or without cues stops the whole run, and so does a language that's given twice.
 - A mistake in a file or an option is reported ahead of a `--calls` that's too high. If the system gives no limit on open files, no run is refused for it, and if it doesn't list them in /proc, inherited ones aren't counted.
 - A line of text that looks like a cue's times, even mistyped ones, makes the file malformed, since a blank line is probably missing. A well-formed time or `-->` looks like that if there's any other sign with it. So do three lesser signs: a bare number on the line before, another arrow such as `->` or a `-` at the end, or a time such as 0:00:02.
+- That goes for a line that could be text too, so a real caption such as `10:30:00 -> 11:00:00` has to be reworded. Times that are further gone, such as `00:00:02 - 00:00:03` or ones in full-width digits, are read as text if the blank line before them is missing.
 - Only settings may follow a cue's end time on its line, and they're ignored. They are SubRip's `X1`, `X2`, `Y1` and `Y2` and WebVTT's `align`, `line`, `position`, `size` and `vertical`, each with a number or one of WebVTT's keywords, as in `X1:40` or `align:start`.
 - `starts before cue N` comes first on a cue's line, and any overlap is still reported after it. The cue before is compared whatever its own faults, and equal starts are in order.
-- A cue may start at the very millisecond when another ends. If it overlaps several, the finding names the nearest one before it in the file.
+- Of two overlapping cues, the later in the file fails and names the other. A cue may start at the very millisecond when another ends. If it overlaps several, the finding names the nearest one before it in the file.
+- By default a cue is too brief if it's shown for less than 833 ms, which is 20 frames of film.
 - A cue that ends when or before it starts is a timing fault and not a malformed file. It overlaps nothing, and any text in it is also too fast to read.
 - A character is what a viewer sees as one. Spaces and punctuation count. Line breaks, spaces at the ends of a line, invisible marks and the tags `<b>`, `<i>`, `<s>`, `<u>`, `<font>` and `{\…}` don't.
 - A tag's name may be followed by attributes such as `color=red`, but not by plain words. So `<I think so>` is text, as is anything else in brackets.
