@@ -45,7 +45,7 @@ Since it reads standard input, add `< /dev/null` to run it in a shell's backgrou
 ### The limit on open files
 All languages share the files that the system lets subcheck open, so it refuses a run whose calls could use them up. The message gives the largest `--calls` that would fit, or says that none would.
 
-Each language counts for `--calls` calls, or for its number of cues if that's less. The hard limit (`ulimit -Hn`) has to allow **two files for each call, and 16 more**, over http or https. So a limit of 256 allows 120 calls, which is 30 languages at the defaults, and one of 1,024 allows 504. A lower soft limit doesn't matter, since subcheck raises it.
+Each language counts for `--calls` calls, or for its number of cues if that's less. The hard limit (`ulimit -Hn`) has to allow **two files for each call, and 16 more**, over http or https. So a limit of 256 allows 120 calls, which is 30 languages at the defaults, and one of 1,024 allows 504. A lower soft limit doesn't matter, since subcheck raises it. Leave more room if the glossary's host has over two addresses, since a call that's slow to connect tries up to four at once.
 
 If subcheck inherits open files from the program that starts it, fewer calls may fit. Beside the files that are open at its start, there has to be one for each call, a second for each of the first 48 calls, and 8 more.
 

@@ -99,6 +99,7 @@ fn run(options: Options) -> u8 {
   claim before pipeline.run(track, config) {
     last check_calls(checked, calls, allowed) returned _
       and checked.has(track)
+      and checked.size == options.languages.size
       and calls == config.calls
       and last open_files.room_for_calls returned found
       and allowed == found
