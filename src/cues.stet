@@ -10,7 +10,8 @@ pub data Span { start: Time, end: Time }
 pub data Cue {
   number: Size,  // Its position in the file, from 1.
   span: Span,
-  text: Text,  // What the viewer sees, without formatting tags, and with "\n" between lines.
+  text: Text,     // What the viewer sees, without formatting tags, and with "\n" between lines.
+  written: Text,  // The same lines as the file has them, trimmed but with their tags.
 }
 
 // In milliseconds. It's negative if the span ends before it starts.

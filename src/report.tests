@@ -3,7 +3,12 @@ import ./cues { Span }
 
 fn faulty_cue(take wording: glossary.Answer) -> Checked {
   Checked {
-    cue: Cue { number: 1204, span: Span { start: 3_723_004, end: 3_723_104 }, text: "Hi" },
+    cue: Cue {
+      number: 1204,
+      span: Span { start: 3_723_004, end: 3_723_104 },
+      text: "Hi",
+      written: "Hi",
+    },
     timing: timing.Findings { starts_before: 1203, overlaps: 1201, is_too_brief: true },
     reading: :too_fast(speed.TooFast { speed: 20, limit: 17.5 }),
     wording,

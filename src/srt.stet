@@ -99,8 +99,10 @@ fn parse_cue(lines: [Str], line_number: Int, number: Size) -> Cue {
     }
   }
 
-  Cue { number, span, text: visible_text(lines[2..]) }
+  Cue { number, span, text: visible_text(lines[2..]), written: written_text(lines[2..]) }
 }
+
+fn written_text(lines: [Str]) -> Text { lines.join("\n") }
 
 fn visible_text(lines: [Str]) -> Text { lines.map(line => without_tags(line)).join("\n") }
 
@@ -257,6 +259,7 @@ spec fn is_cue_of(cue: Cue, lines: [Str], start: Int, end: Int) -> Bool {
     and start + 2 <= end <= lines.size
     and parse_span(lines[start + 1]) == cue.span
     and cue.text == visible_text(lines[start + 2..end])
+    and cue.written == written_text(lines[start + 2..end])
 }
 
 proof fn no_paragraph_starts(lines: [Str], from: Int, end: Int) {

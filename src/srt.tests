@@ -23,9 +23,20 @@ test "a file from another editor is read, and its cues are numbered by position"
   file = "\u{feff}7\r\n00:00:01,000 --> 00:00:02,500 X1:40\r\n<i>Où ?</i> \r\n12\r\n \r\n\r\n"
     + "7\r\n00:00:04,000-->00:00:03,000"
   expect parse(file) == [
-    Cue { number: 1, span: Span { start: 1000, end: 2500 }, text: "Où ?\n12" },
-    Cue { number: 2, span: Span { start: 4000, end: 3000 }, text: "" },
+    Cue {
+      number: 1,
+      span: Span { start: 1000, end: 2500 },
+      text: "Où ?\n12",
+      written: "<i>Où ?</i>\n12",
+    },
+    Cue { number: 2, span: Span { start: 4000, end: 3000 }, text: "", written: "" },
   ]
+}
+
+test "a cue's written text keeps its tags and the spaces in them, but not those around its lines" {
+  [cue] = parse("1\n00:00:01,000 --> 00:00:02,000\n\u{a0} <i> Up </i>\t\n <b></b>\u{3000}\n")
+    else panic("there's one cue")
+  expect (cue.written, cue.text) == ("<i> Up </i>\n<b></b>", "Up\n")
 }
 
 test "a line of only spaces separates cues, whichever spaces they are" {
@@ -169,7 +180,8 @@ test "settings may follow a cue's times, but no words may" {
     " vertical:rl line:-1,end position:12.5%,line-left size:50%",
   )
   times = "1\n00:00:01,000 --> 00:00:03,000{settings}"
-  expect parse(times) == [Cue { number: 1, span: Span { start: 1000, end: 3000 }, text: "" }]
+  expect parse(times)
+    == [Cue { number: 1, span: Span { start: 1000, end: 3000 }, text: "", written: "" }]
   for phrase in phrases() {
     expect parse("{times} {phrase}") fails Invalid { line_number: 2, problem: :no_times }
   }
