@@ -14,6 +14,11 @@ pub data Cue {
   written: Text,  // The same lines as the file has them, trimmed but with their tags.
 }
 
+// What an acceptance knows a cue by. It has no number, since inserting a cue changes those.
+pub data Identity { span: Span, written: Text }
+
+pub fn Cue.identity(self) -> Identity { Identity { span: @span, written: @written } }
+
 // In milliseconds. It's negative if the span ends before it starts.
 pub fn Span.length(self) -> Int { @end - @start }
 

@@ -23,10 +23,11 @@ data Options {
   // a code, characters per second and an .srt file
   languages: List<(Language, speed.Limit, cli.File)>,
   min_duration: PositiveDuration = 833ms,  // a cue that's shown for less is too brief to see
-  timeout: PositiveDuration = 2s,          // how long to wait for each call to the glossary
-  attempts: glossary.Attempts = 3,         // how many times to ask the glossary about a cue
-  queue_size: pipeline.Count = 4,          // how many cues each queue holds
-  calls: pipeline.Count = 4,               // how many glossary calls each language makes at once
+  timeout: PositiveDuration = 2s,  // how long to wait for each call to the glossary
+  attempts: glossary.Attempts = 3,  // how many times to ask the glossary about a cue
+  queue_size: pipeline.Count = 4,  // how many cues each queue holds
+  calls: pipeline.Count = 4,  // how many glossary calls each language makes at once
+  offer: Bool,  // after each finding, print the lines that would accept its faults
 }
   where not languages.is_empty(), "--language is needed",
     Set.of(languages.map(language => language.0)).size == languages.size,
@@ -120,6 +121,7 @@ fn run(options: Options) -> u8 {
     glossary: configured_glossary(options),
     queue_size: options.queue_size,
     calls: options.calls,
+    is_offering: options.offer,
   }
 
   check_calls(tracks, config.calls, room)

@@ -629,6 +629,77 @@ test "Ctrl-C ends the whole run at once, with no summaries" {
   })
 }
 
+// ## Offering and accepting
+
+// With no glossary, every cue is unchecked.
+fn subcheck_alone(arguments: Str) -> CommandResult {
+  run_command("--glossary http://127.0.0.1:1 --attempts 1 {arguments}")
+}
+
+fn incomplete(report: [Str]) -> CommandResult {
+  CommandResult { exit_code: 3, stdout: lines(report) }
+}
+
+const french_overlap = `accept fr overlap 00:00:02,000 --> 00:00:06,000 "{\\an8}LONDRES\nen hiver" with 00:00:01,000 --> 00:00:03,500 "Où est-il ?"`
+const french_brevity = `accept fr brevity 00:00:07,000 --> 00:00:07,400 "<i>Dis \"non\" !</i>"`
+const french_speed = `accept fr speed 00:00:07,000 --> 00:00:07,400 "<i>Dis \"non\" !</i>"`
+
+fn french_cues() -> List<(cues.Time, cues.Time, Str)> {
+  [
+    (1000, 3500, "Où est-il ?"),
+    (2000, 6000, "\{\\an8\}LONDRES\nen hiver"),
+    (7000, 7400, `<i>Dis "non" !</i>`),
+  ]
+}
+
+test "each fault is offered just after its cue's line, even if the cue is unchecked" {
+  with_tool(() => {
+    write_file("fr.srt", srt_file(french_cues()))
+    expect subcheck_alone("--offer -l fr 17 fr.srt") == incomplete([
+      "fr cue 1 at 00:00:01,000 unchecked: {no_answer}",
+      "fr cue 2 at 00:00:02,000 unchecked: overlaps cue 1; {no_answer}",
+      french_overlap,
+      "fr cue 3 at 00:00:07,000 unchecked: too brief to see at 400 ms; too fast at 27.5 characters a second (limit 17.0); {no_answer}",
+      french_brevity,
+      french_speed,
+      "fr finished 3 cues: 0 passed, 0 failed, 3 unchecked",
+    ])
+  })
+}
+
+fn broken_file() -> Text {
+  srt_file([(9000, 8000, "Hi"), (5000, 7000, "<i></i>"), (10_000, 10_000, "Go")])
+}
+
+test "a fault that can't be accepted isn't offered" {
+  with_tool(() => {
+    write_file("en.srt", broken_file())
+    expect subcheck_alone("--offer -l en 17 en.srt") == incomplete([
+      "en cue 1 at 00:00:09,000 unchecked: ends before it starts; no time to read it; {no_answer}",
+      "en cue 2 at 00:00:05,000 unchecked: starts before cue 1; has no text; {no_answer}",
+      "en cue 3 at 00:00:10,000 unchecked: too brief to see at 0 ms; no time to read it; {no_answer}",
+      `accept en brevity 00:00:10,000 --> 00:00:10,000 "Go"`,
+      "en finished 3 cues: 0 passed, 0 failed, 3 unchecked",
+    ])
+  })
+}
+
+test "each of the glossary's terms is offered exactly, and can't forge a line" {
+  with_tool(() => {
+    _ = peer_address("glossary")
+    set_peer_behavior("glossary", Behavior {
+      body: `{"unapproved":[{"term":"a\nb\u001b"},{"term":"Hello","approved":"Hi"}]}`,
+    })
+
+    expect subcheck("--offer -l en 17 good.srt").stdout == lines([
+      "en cue 1 at 00:00:01,000 failed: \"a\u{fffd}b\u{fffd}\" isn't approved; \"Hello\" should be \"Hi\"",
+      `accept en term "a\nb\u001b" 00:00:01,000 --> 00:00:03,000 "Hello."`,
+      `accept en term "Hello" 00:00:01,000 --> 00:00:03,000 "Hello."`,
+      "en finished 1 cue: 0 passed, 1 failed, 0 unchecked",
+    ])
+  })
+}
+
 // ## Generated runs
 
 type Few = Int where 1 <= it <= 3

@@ -24,7 +24,13 @@ pub data Track { language: Text, limit: speed.Limit, cues: List<Cue> }
 pub type Count = u32 where it >= 1
 
 // The settings that all languages share.
-pub data Config { min_duration: Duration, glossary: Glossary, queue_size: Count, calls: Count }
+pub data Config {
+  min_duration: Duration,
+  glossary: Glossary,
+  queue_size: Count,
+  calls: Count,
+  is_offering: Bool,
+}
 
 // The most cues that a language has in its pipeline, which is enough to fill the queue before each
 // check and to make every call to the glossary.
@@ -71,7 +77,7 @@ fn run_stages(track: Track, config: Config) -> (Tally, Size) {
       WordingQueue = Queue<Paced>.new(config.queue_size),
       ReportQueue = Queue<Checked>.new(config.queue_size) {
     (tally, _, _, _, admitted) = tasks.all(
-      () => print_findings(track),
+      () => print_findings(track, config.is_offering),
       () => check_wording(track, config),
       () => check_speed(track.limit),
       () => check_timing(config.min_duration),
@@ -172,7 +178,7 @@ fn ask_glossary(language: Str, glossary: Glossary) {
   }
 }
 
-fn print_findings(track: Track) -> Tally {
+fn print_findings(track: Track, is_offering: Bool) -> Tally {
   // It goes on until its queue ends, and never waits while a cue's turn has come.
   claim if succeeds { last queue.pop<Checked>(_) returned :done | :not_yet }
   claim before queue.pop<Checked>(_) {
@@ -185,8 +191,8 @@ fn print_findings(track: Track) -> Tally {
     last Collator.next(_) returned some(checked)
       and checked.cue.number == counted.total() + 1
       and verdict == checked.verdict()
-      and if checked.line(track.language) is some(line) {
-        last io.write_stdout(written) returned _ and written == line.bytes
+      and if checked.entry(track.language, track.cues, is_offering) is some(entry) {
+        last io.write_stdout(written) returned _ and written == entry.bytes
       }
   }
 
@@ -207,7 +213,10 @@ fn print_findings(track: Track) -> Tally {
       invariant tally.total() == collator.released
       invariant io.write_stdout.calls.size == tally.failed + tally.unchecked
 
-      if checked.line(track.language) is some(line) { io.write_stdout(line) }
+      if checked.entry(track.language, track.cues, is_offering) is some(entry) {
+        io.write_stdout(entry)
+      }
+
       tally.add(checked.verdict())
       Gates.mark_reported(track.language)
     }

@@ -1,5 +1,6 @@
 // What the editor is told: a line for each cue that didn't pass, and a summary of each language.
 import printf
+import ./acceptance { Acceptance }
 import ./cues { Cue }
 import ./glossary
 import ./speed
@@ -108,6 +109,42 @@ fn reading_text(fault: speed.Fault) -> Text {
 fn term_text(term: glossary.Term) -> Text {
   approved = term.approved else return "\"{term.term}\" isn't approved"
   "\"{term.term}\" should be \"{approved}\""
+}
+
+// Returns an acceptance for each fault that can have one, in the order of the cue's line. `file`
+// has all of the language's cues.
+pub fn Checked.offers(self, file: [Cue]) -> List<Acceptance> {
+  var faults = List<acceptance.Fault>()
+  if @timing.overlaps is some(number) { faults.push(:overlap(file[number - 1].identity())) }
+  if @is_too_brief_to_see() { faults.push(:brevity) }
+  if @is_too_fast_at_a_speed() { faults.push(:speed) }
+  if @wording is :answered(unapproved) {
+    for term in unapproved { faults.push(:term(term.term)) }
+  }
+
+  faults.map(fault => Acceptance { cue: @cue.identity(), fault })
+}
+
+// These leave out "ends before it starts" and "no time to read it", which can't be accepted.
+pub fn Checked.is_too_brief_to_see(self) -> Bool {
+  @timing.is_too_brief and @cue.span.length() >= 0
+}
+
+pub fn Checked.is_too_fast_at_a_speed(self) -> Bool {
+  @reading is some(:too_fast(too_fast)) and too_fast.speed is not none
+}
+
+// Returns the cue's line and any offers, as one text so that no other language can come between.
+pub fn Checked.entry(self, language: Str, file: [Cue], is_offering: Bool) -> Text? {
+  claim (result is none) == (@line(language) is none)
+  claim if not is_offering { result == @line(language) }
+
+  line = try @line(language)
+  if is_offering { line + offer_lines(@offers(file), language) } else { line }
+}
+
+fn offer_lines(offers: [Acceptance], language: Str) -> Text {
+  offers.map(offer => offer.line(language)).join("")
 }
 
 // The verdicts on one language's cues so far.
