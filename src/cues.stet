@@ -1,4 +1,8 @@
-// Cues, and their times in the film.
+// Cues, their languages and their times in the film.
+
+pub type Language = Text
+  where not it.is_empty() and it.bytes.all(c => c.is_letter() or c.is_digit() or c is '-' | '_'),
+    "needs a code of letters, digits, - and _, such as pt-BR"
 
 // Milliseconds from the start of the film. A time has two digits for its hours.
 pub type Time = Int where 0 <= it < 100 * 3_600_000

@@ -8,7 +8,7 @@ import settings
 import system
 import tasks
 import ./commands
-import ./cues { Cue }
+import ./cues { Cue, Language }
 import ./gates { AllGates, Gates }
 import ./glossary
 import ./open_files
@@ -36,10 +36,6 @@ data Options {
 Options is cli.Cli {
   glossary as "--glossary URL", languages as "-l --language CODE LIMIT FILE"
 }
-
-type Language = Text
-  where not it.is_empty() and it.bytes.all(c => c.is_letter() or c.is_digit() or c is '-' | '_'),
-    "needs a code of letters, digits, - and _, such as pt-BR"
 
 type PositiveDuration = Duration where it > 0s, "has to be more than 0s"
 

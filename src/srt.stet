@@ -149,7 +149,7 @@ fn is_amount(text: Str) -> Bool {
   text.trim_prefix("-").trim_suffix("%").split('.').all(part => part.parse_digits(10) is not none)
 }
 
-fn parse_time(text: Str) -> Time? {
+pub fn parse_time(text: Str) -> Time? {
   [hours, minutes, seconds, millis] = text.split_in(time_separators).list() else return none
   whole_minutes = try parse_field(hours, 2, 99) * 60 + try parse_field(minutes, 2, 59)
   whole_seconds = whole_minutes * 60 + try parse_field(seconds, 2, 59)
