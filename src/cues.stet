@@ -26,6 +26,8 @@ pub fn Cue.identity(self) -> Identity { Identity { span: @span, written: @writte
 // In milliseconds. It's negative if the span ends before it starts.
 pub fn Span.length(self) -> Int { @end - @start }
 
+pub fn Span.overlaps(self, other: Span) -> Bool { max(@start, other.start) < min(@end, other.end) }
+
 // Writes a time as a SubRip file has it, so that the editor can search for it.
 pub fn time_text(time: Time) -> Text {
   (hours, minutes, seconds) = (time / 3_600_000, time / 60_000 % 60, time / 1000 % 60)

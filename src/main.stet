@@ -7,6 +7,8 @@ import io
 import settings
 import system
 import tasks
+import ./acceptance
+import ./accepted { Accepted }
 import ./commands
 import ./cues { Cue, Language }
 import ./gates { AllGates, Gates }
@@ -28,13 +30,16 @@ data Options {
   queue_size: pipeline.Count = 4,  // how many cues each queue holds
   calls: pipeline.Count = 4,  // how many glossary calls each language makes at once
   offer: Bool,  // after each finding, print the lines that would accept its faults
+  accept: cli.File?,  // hide the faults that this file's lines accept
 }
   where not languages.is_empty(), "--language is needed",
     Set.of(languages.map(language => language.0)).size == languages.size,
     "a language is given twice"
 
 Options is cli.Cli {
-  glossary as "--glossary URL", languages as "-l --language CODE LIMIT FILE"
+  glossary as "--glossary URL",
+  languages as "-l --language CODE LIMIT FILE",
+  accept as "--accept FILE"
 }
 
 type PositiveDuration = Duration where it > 0s, "has to be more than 0s"
@@ -55,6 +60,23 @@ fn read_cues(file: cli.File) -> List<Cue> {
   text = io.read_text(file.path()) catch e { fail Failure.bad_input(e.unquoted()) }
   srt.parse(text) catch e {
     fail Failure.bad_input("{file.text()}:{e.line_number}: {e.problem.message}")
+  }
+}
+
+fn read_acceptances(file: cli.File) -> List<acceptance.Line> {
+  claim if succeeds {
+    last io.read_text(path, _) returned text
+      and path == file.path()
+      and last acceptance.parse(parsed) returned lines
+      and parsed == text
+      and result == lines
+  }
+
+  text = io.read_text(file.path()) catch e { fail Failure.bad_input(e.unquoted()) }
+  acceptance.parse(text) catch e {
+    fail Failure.bad_input(
+      "{file.text()}:{e.line_number}: expected an acceptance, as --offer prints it"
+    )
   }
 }
 
@@ -106,10 +128,12 @@ fn run(options: Options) -> u8 {
   room = open_files.room_for_calls() catch e { fail Failure.bad_input(e.unquoted()) }
 
   // Every file is read before any check, so that a mistake in one is reported at once.
+  acceptances = if options.accept is some(file) { read_acceptances(file) } else { [] }
   tracks = options.languages.map(((language, limit, file)) => pipeline.Track {
     language,
     limit,
     cues: read_cues(file),
+    accepted: Accepted.new(acceptances, language),
   })
 
   config = pipeline.Config {
@@ -118,6 +142,7 @@ fn run(options: Options) -> u8 {
     queue_size: options.queue_size,
     calls: options.calls,
     is_offering: options.offer,
+    is_accepting: options.accept is not none,
   }
 
   check_calls(tracks, config.calls, room)

@@ -700,6 +700,134 @@ test "each of the glossary's terms is offered exactly, and can't forge a line" {
   })
 }
 
+test "accepted faults are left off an unchecked cue's line, whatever its number and the limit" {
+  with_tool(() => {
+    write_file("fr.srt", srt_file([(0, 900, "Paris.")] + french_cues()).replace("\n", "\r\n"))
+    accepted = [french_overlap, french_brevity, french_speed, french_brevity]
+    write_file("ok.txt", "\u{feff}# Signs and quick lines\r\n\r\n{accepted.join("\r\n")}\r\n")
+    expect subcheck_alone("--accept ok.txt --offer -l fr 12 fr.srt") == incomplete([
+      "fr cue 1 at 00:00:00,000 unchecked: {no_answer}",
+      "fr cue 2 at 00:00:01,000 unchecked: {no_answer}",
+      "fr cue 3 at 00:00:02,000 unchecked: {no_answer}",
+      "fr cue 4 at 00:00:07,000 unchecked: {no_answer}",
+      "fr finished 4 cues: 0 passed, 0 accepted, 0 failed, 4 unchecked",
+    ])
+  })
+}
+
+test "an answered cue whose faults are all accepted is counted apart, and the run succeeds" {
+  with_tool(() => {
+    write_file("fr.srt", srt_file(french_cues()))
+    write_file("ok.txt", lines([french_overlap, french_brevity, french_speed]))
+    expect subcheck("--accept ok.txt -l fr 17 fr.srt") == CommandResult {
+      stdout: "fr finished 3 cues: 1 passed, 2 accepted, 0 failed, 0 unchecked\n",
+    }
+
+    expect Peers.asked.size == 3
+  })
+}
+
+test "an accepted sign can't hide two lines of dialogue that collide" {
+  with_tool(() => {
+    write_file("en.srt", srt_file([
+      (1000, 4500, "Where is it?"),
+      (2000, 6000, `{\an8}LONDON`),
+      (4000, 6000, "Here."),
+    ]))
+    question = `00:00:01,000 --> 00:00:04,500 "Where is it?"`
+    sign = `00:00:02,000 --> 00:00:06,000 "{\\an8}LONDON"`
+    answer = `00:00:04,000 --> 00:00:06,000 "Here."`
+    write_file("ok.txt", lines([
+      "accept en overlap {question} with {sign}",
+      "accept en overlap {answer} with {sign}",
+    ]))
+    expect subcheck_alone("--accept ok.txt --offer -l en 17 en.srt") == incomplete([
+      "en cue 1 at 00:00:01,000 unchecked: {no_answer}",
+      "en cue 2 at 00:00:02,000 unchecked: {no_answer}",
+      "en cue 3 at 00:00:04,000 unchecked: overlaps cue 1; {no_answer}",
+      "accept en overlap {answer} with {question}",
+      "en finished 3 cues: 0 passed, 0 accepted, 0 failed, 3 unchecked",
+    ])
+  })
+}
+
+const darn = `00:00:01,000 --> 00:00:01,400 "Darn it, run!"`
+
+test "a line accepts just its own fault, in its own language" {
+  with_tool(() => {
+    write_file("en.srt", srt_file([(1000, 1400, "Darn it, run!")]))
+    write_file("ok.txt", lines([
+      "accept en speed {darn}",
+      "accept fr brevity {darn}",
+      "accept en term \"Darn\" {darn}",
+    ]))
+    expect subcheck_alone("--accept ok.txt -l en 17 en.srt") == incomplete([
+      "en cue 1 at 00:00:01,000 unchecked: too brief to see at 400 ms; {no_answer}",
+      "en finished 1 cue: 0 passed, 0 accepted, 0 failed, 1 unchecked",
+    ])
+  })
+}
+
+test "a term has to match exactly, and leaves the cue's other terms" {
+  with_tool(() => {
+    write_file("ja.srt", well_timed(["lazer メール"]))
+    cue = `00:01:00,000 --> 00:01:05,000 "lazer メール"`
+    terms = ["メール", "Lazer", "laze", "lazer ", "laser"]
+    write_file("ok.txt", terms.map(term => "accept ja term \"{term}\" {cue}\n").join(""))
+    expect subcheck("--accept ok.txt -l ja 17 ja.srt") == CommandResult {
+      exit_code: 1,
+      stdout: lines([
+        `ja cue 1 at 00:01:00,000 failed: "lazer" should be "laser"`,
+        "ja finished 1 cue: 0 passed, 0 accepted, 1 failed, 0 unchecked",
+      ]),
+    }
+  })
+}
+
+test "a line that was never offered can't hide a fault that can't be accepted" {
+  with_tool(() => {
+    write_file("en.srt", broken_file())
+    broken = [
+      `00:00:09,000 --> 00:00:08,000 "Hi"`,
+      `00:00:05,000 --> 00:00:07,000 "<i></i>"`,
+      `00:00:10,000 --> 00:00:10,000 "Go"`,
+    ]
+    write_file(
+      "ok.txt",
+      broken.map(cue => "accept en brevity {cue}\naccept en speed {cue}\n").join(""),
+    )
+    expect subcheck("--accept ok.txt -l en 17 en.srt").stdout == lines([
+      "en cue 1 at 00:00:09,000 failed: ends before it starts; no time to read it",
+      "en cue 2 at 00:00:05,000 failed: starts before cue 1; has no text",
+      "en cue 3 at 00:00:10,000 failed: no time to read it",
+      "en finished 3 cues: 0 passed, 0 accepted, 3 failed, 0 unchecked",
+    ])
+  })
+}
+
+test "an empty file of acceptances changes only the summary" {
+  with_tool(() => {
+    write_file("ok.txt", "")
+    expect subcheck("--accept ok.txt -l en 17 good.srt") == CommandResult {
+      stdout: "en finished 1 cue: 1 passed, 0 accepted, 0 failed, 0 unchecked\n",
+    }
+  })
+}
+
+test "a file of acceptances that can't be read, or has a bad line in any language, is refused" {
+  with_tool(() => {
+    write_file("ok.txt", "# Kept\naccept en speed {darn}\naccept de everything {darn}\n")
+    write_file("latin1.txt", concat(["# ", [0xe9]]))
+    expect subcheck("--accept ok.txt -l en 17 good.srt")
+      == refusal("ok.txt:3: expected an acceptance, as --offer prints it")
+    expect subcheck("--accept gone.txt -l en 17 good.srt")
+      == refusal("gone.txt: no such file or folder")
+    expect subcheck("--accept latin1.txt -l en 17 good.srt")
+      == refusal("latin1.txt: it isn't UTF-8 text")
+    expect Peers.asked.is_empty()
+  })
+}
+
 // ## Generated runs
 
 type Few = Int where 1 <= it <= 3

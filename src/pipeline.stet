@@ -10,6 +10,7 @@
 import io
 import queue { Queue, Request, Response }
 import tasks
+import ./accepted { Accepted }
 import ./collator { Collator }
 import ./cues { Cue }
 import ./gates { Gates }
@@ -18,8 +19,8 @@ import ./report { Checked, Tally }
 import ./speed
 import ./timing
 
-// One language's subtitles.
-pub data Track { language: Text, limit: speed.Limit, cues: List<Cue> }
+// One language's subtitles, and the faults in them that the editor has accepted.
+pub data Track { language: Text, limit: speed.Limit, cues: List<Cue>, accepted: Accepted }
 
 pub type Count = u32 where it >= 1
 
@@ -30,6 +31,7 @@ pub data Config {
   queue_size: Count,
   calls: Count,
   is_offering: Bool,
+  is_accepting: Bool,
 }
 
 // The most cues that a language has in its pipeline, which is enough to fill the queue before each
@@ -61,7 +63,7 @@ pub fn run(track: Track, config: Config) -> Tally {
   if tasks.cancel_reason() is some(reason) { fail reason }
   if tally.total() != admitted { panic("every cue that was admitted has been reported") }
 
-  io.write_stdout(tally.line(track.language, first_left_out: track.cues.get(admitted)))
+  io.write_stdout(tally.line(track.language, track.cues.get(admitted), config.is_accepting))
   tally
 }
 
@@ -186,12 +188,17 @@ fn print_findings(track: Track, is_offering: Bool) -> Tally {
       and (queue.pop never called or last Collator.next(_) returned none)
   }
 
-  // Cues are counted in order, each by its own verdict, and only once its line has been written.
+  // Cues are counted in order, each by its own verdict without this language's accepted faults, and
+  // only once its line has been written.
   claim before Tally.add(counted, verdict) {
     last Collator.next(_) returned some(checked)
       and checked.cue.number == counted.total() + 1
-      and verdict == checked.verdict()
-      and if checked.entry(track.language, track.cues, is_offering) is some(entry) {
+      and last Accepted.hide(applied, whole, file) returned shown
+      and applied.lines == track.accepted.lines
+      and whole == checked
+      and file == track.cues
+      and verdict == shown.verdict()
+      and if shown.entry(track.language, track.cues, is_offering) is some(entry) {
         last io.write_stdout(written) returned _ and written == entry.bytes
       }
   }
@@ -213,11 +220,12 @@ fn print_findings(track: Track, is_offering: Bool) -> Tally {
       invariant tally.total() == collator.released
       invariant io.write_stdout.calls.size == tally.failed + tally.unchecked
 
-      if checked.entry(track.language, track.cues, is_offering) is some(entry) {
+      shown = track.accepted.hide(checked, track.cues)
+      if shown.entry(track.language, track.cues, is_offering) is some(entry) {
         io.write_stdout(entry)
       }
 
-      tally.add(checked.verdict())
+      tally.add(shown.verdict())
       Gates.mark_reported(track.language)
     }
   }

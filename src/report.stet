@@ -1,4 +1,5 @@
-// What the editor is told: a line for each cue that didn't pass, and a summary of each language.
+// What the editor is told: a line for each cue that's failed or unchecked, and a summary of each
+// language.
 import printf
 import ./acceptance { Acceptance }
 import ./cues { Cue }
@@ -12,29 +13,32 @@ pub data Checked {
   timing: timing.Findings,
   reading: speed.Fault?,
   wording: glossary.Answer,
+  has_accepted_fault: Bool = false,  // Such a fault has been taken out of the fields above.
 }
 
-pub type Verdict = passed | failed | unchecked
+pub type Verdict = passed | accepted | failed | unchecked
 
 pub fn Checked.verdict(self) -> Verdict {
-  claim (result is :passed)
+  claim (result is :passed | :accepted)
     == (@timing.starts_before is none
       and @timing.overlaps is none
       and not @timing.is_too_brief
       and @reading is none
       and @wording is :answered(terms)
       and terms.is_empty())
+  claim if result is :passed | :accepted { (result is :accepted) == @has_accepted_fault }
   claim (result is :unchecked) == (@wording is :unanswered(_))
 
   :answered(unapproved) = @wording else return :unchecked
   is_mistimed =
     @timing.starts_before is not none or @timing.overlaps is not none or @timing.is_too_brief
-  if is_mistimed or @reading is not none or not unapproved.is_empty() { :failed } else { :passed }
+  if is_mistimed or @reading is not none or not unapproved.is_empty() { return :failed }
+  if @has_accepted_fault { :accepted } else { :passed }
 }
 
-// Returns none for a cue that passed.
+// Returns none for a cue that passed or was accepted.
 pub fn Checked.line(self, language: Str) -> Text? {
-  claim (result is none) == (@verdict() is :passed)
+  claim (result is none) == (@verdict() is :passed | :accepted)
 
   // The line names the language, the cue and the verdict, and then has all of its findings.
   claim if result is some(line) {
@@ -42,7 +46,7 @@ pub fn Checked.line(self, language: Str) -> Text? {
   }
 
   verdict = @verdict()
-  if verdict is :passed { return none }
+  if verdict is :passed | :accepted { return none }
   "{language} {place(@cue)} {verdict.name}: {listed(@findings())}\n"
 }
 
@@ -81,7 +85,7 @@ fn Checked.findings(self) -> List<Text> {
       @reading is not none,
     ].count(is_fault => is_fault)
       + if @wording is :answered(unapproved) { unapproved.size } else { 1 }
-  claim result.is_empty() == (@verdict() is :passed)
+  claim result.is_empty() == (@verdict() is :passed | :accepted)
 
   var findings = List<Text>()
   if @timing.starts_before is some(number) { findings.push("starts before cue {number}") }
@@ -151,13 +155,14 @@ fn offer_lines(offers: [Acceptance], language: Str) -> Text {
 pub type Tally {
   pub readonly cue_count: Size,
   pub readonly passed: Size = 0,
+  pub readonly accepted: Size = 0,
   pub readonly failed: Size = 0,
   pub readonly unchecked: Size = 0,
 }
-  claim @passed + @failed + @unchecked <= @cue_count
+  claim @passed + @accepted + @failed + @unchecked <= @cue_count
 
 pub fn Tally.new(cue_count: Size) -> Tally {
-  claim result == Tally { cue_count, passed: 0, failed: 0, unchecked: 0 }
+  claim result == Tally { cue_count, passed: 0, accepted: 0, failed: 0, unchecked: 0 }
 
   Tally { cue_count }
 }
@@ -168,30 +173,35 @@ pub fn Tally.add(edit self, verdict: Verdict) {
 
   claim @cue_count == old @cue_count
   claim @passed == old @passed + if verdict is :passed { 1 } else { 0 }
+  claim @accepted == old @accepted + if verdict is :accepted { 1 } else { 0 }
   claim @failed == old @failed + if verdict is :failed { 1 } else { 0 }
   claim @unchecked == old @unchecked + if verdict is :unchecked { 1 } else { 0 }
 
   match verdict {
     :passed => @passed += 1
+    :accepted => @accepted += 1
     :failed => @failed += 1
     :unchecked => @unchecked += 1
   }
 }
 
-pub fn Tally.total(self) -> Int { @passed + @failed + @unchecked }
+pub fn Tally.total(self) -> Int { @passed + @accepted + @failed + @unchecked }
 
 // `first_left_out` is the cue that a canceled language stopped before.
-pub fn Tally.line(self, language: Str, first_left_out: read Cue?) -> Text {
+pub fn Tally.line(self, language: Str, first_left_out: read Cue?, is_accepting: Bool) -> Text {
   all_cues = if @cue_count == 1 { "1 cue" } else { "{@cue_count} cues" }
-  counts = "{@passed} passed, {@failed} failed, {@unchecked} unchecked"
+  accepted = if is_accepting { " {@accepted} accepted," } else { "" }
+  counts = "{@passed} passed,{accepted} {@failed} failed, {@unchecked} unchecked"
   cue = first_left_out else return "{language} finished {all_cues}: {counts}\n"
   "{language} canceled before {place(cue)}, after {@total()} of {all_cues}: {counts}\n"
 }
 
-// Returns 0 if every cue passed, 1 if every cue was checked and some failed, and otherwise 3.
+// Returns 0 if every cue passed or was accepted, 1 if every cue was checked and some failed, and
+// otherwise 3.
 pub fn exit_code(tallies: [Tally]) -> u8 {
-  claim (result == 0)
-    == every tally in tallies { tally.passed == tally.cue_count and tally.failed == 0 }
+  claim (result == 0) == every tally in tallies {
+    tally.passed + tally.accepted == tally.cue_count and tally.failed == 0
+  }
 
   // Failures are never all that's reported while a cue is unchecked, or was left out.
   claim (result == 3) == any tally in tallies { not is_all_checked(tally) }
@@ -199,10 +209,14 @@ pub fn exit_code(tallies: [Tally]) -> u8 {
     == (tallies.all(tally => is_all_checked(tally)) and tallies.any(tally => tally.failed > 0))
   claim result is 0 | 1 | 3
 
-  if tallies.any(tally => tally.passed + tally.failed != tally.cue_count) { return 3 }
+  if tallies.any(tally => tally.passed + tally.accepted + tally.failed != tally.cue_count) {
+    return 3
+  }
+
   if tallies.any(tally => tally.failed > 0) { 1 } else { 0 }
 }
 
 spec fn is_all_checked(tally: Tally) -> Bool {
-  tally.unchecked == 0 and tally.passed + tally.failed + tally.unchecked == tally.cue_count
+  tally.unchecked == 0
+    and tally.passed + tally.accepted + tally.failed + tally.unchecked == tally.cue_count
 }

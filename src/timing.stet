@@ -60,7 +60,7 @@ pub fn Timeline.check(edit self, span: Span, min_duration: Duration) -> Findings
   overlapped = if span.start >= @latest_end {
     none
   } else {
-    @spans.find_last_where(earlier => max(earlier.start, span.start) < min(earlier.end, span.end))
+    @spans.find_last_where(earlier => earlier.overlaps(span))
   }
 
   @spans.push(span)
