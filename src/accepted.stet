@@ -1,7 +1,7 @@
 // What the editor has accepted in one language. The checks know nothing of it and find every fault,
 // and this is the only place where one is hidden afterward.
 import ./acceptance { Acceptance, Fault, Line }
-import ./cues { Cue }
+import ./cues { Cue, Identity }
 import ./report { Checked }
 
 pub type Accepted { pub readonly lines: List<Line>, index: Set<Acceptance> }
@@ -48,4 +48,17 @@ fn Accepted.unaccepted_overlap(self, cue: Cue, earlier: [Cue]) -> Size? {
   earlier
     .find_last_where(other => other.span.overlaps(cue.span) and not @has_overlap(cue, other))
     .map(index => Size(index + 1))
+}
+
+// Returns the numbers of the lines that name a cue which isn't in `file`.
+pub fn Accepted.stale_lines(self, file: [Cue]) -> List<Int> {
+  if @lines.is_empty() { return [] }
+
+  present = Set.of(file.map(cue => cue.identity()))
+  @lines.filter(line => is_stale(line.acceptance, present)).map(line => line.number)
+}
+
+fn is_stale(acceptance: Acceptance, present: Set<Identity>) -> Bool {
+  not present.has(acceptance.cue)
+    or (acceptance.fault is :overlap(other) and not present.has(other))
 }

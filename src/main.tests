@@ -828,6 +828,68 @@ test "a file of acceptances that can't be read, or has a bad line in any languag
   })
 }
 
+test "once a cue's tags or times change, its faults return and its lines are stale" {
+  with_tool(() => {
+    write_file("fr.srt", srt_file([
+      (1000, 3500, "Où est-il ?"),
+      (2000, 6000, "LONDRES\nen hiver"),
+      (7000, 7401, `<i>Dis "non" !</i>`),
+    ]))
+    german = `accept de speed 00:00:01,000 --> 00:00:02,000 "Weg"`
+    write_file("ok.txt", lines([french_overlap, french_brevity, french_speed, german]))
+    expect subcheck_alone("--accept ok.txt -l fr 17 fr.srt") == incomplete([
+      "fr cue 1 at 00:00:01,000 unchecked: {no_answer}",
+      "fr cue 2 at 00:00:02,000 unchecked: overlaps cue 1; {no_answer}",
+      "fr cue 3 at 00:00:07,000 unchecked: too brief to see at 401 ms; too fast at 27.5 characters a second (limit 17.0); {no_answer}",
+      "fr acceptance on line 1 matches no cue",
+      "fr acceptance on line 2 matches no cue",
+      "fr acceptance on line 3 matches no cue",
+      "fr finished 3 cues: 0 passed, 0 accepted, 0 failed, 3 unchecked",
+    ])
+  })
+}
+
+test "each copy of a stale line is reported, for either cue of a pair, and the run still succeeds" {
+  with_tool(() => {
+    hello = `00:00:01,000 --> 00:00:03,000 "Hello."`
+    write_file("ok.txt", lines([
+      "# Old",
+      "accept en overlap {hello} with {darn}",
+      "accept en speed {hello}",
+      "accept en overlap {hello} with {hello}",
+      "accept en overlap {darn} with {hello}",
+      "accept en overlap {darn} with {hello}",
+    ]))
+    expect subcheck("--accept ok.txt -l en 17 good.srt") == CommandResult {
+      stdout: lines([
+        "en acceptance on line 2 matches no cue",
+        "en acceptance on line 5 matches no cue",
+        "en acceptance on line 6 matches no cue",
+        "en finished 1 cue: 1 passed, 0 accepted, 0 failed, 0 unchecked",
+      ]),
+    }
+  })
+}
+
+test "a canceled summary counts accepted cues, and a cue that's left out isn't stale" {
+  with_tool(() => {
+    write_file("en.srt", well_timed(List.filled(5, "slow lazer")))
+    write_file("ok.txt", lines([
+      `accept en term "lazer" 00:02:00,000 --> 00:02:05,000 "slow lazer"`,
+      `accept en term "lazer" 00:05:00,000 --> 00:05:05,000 "slow lazer"`,
+      `accept en term "lazer" 00:06:00,000 --> 00:06:05,000 "slow lazer"`,
+    ]))
+    process = start_subcheck("--accept ok.txt -l en 17 en.srt --queue-size 1 --calls 1")
+    wait(500ms)
+    process.type_text("cancel en\n")
+    expect process.wait_for_exit(1m) == 3
+    expect process.stdout().lines()[3..] == [
+      "en acceptance on line 3 matches no cue",
+      "en canceled before cue 5 at 00:05:00,000, after 4 of 5 cues: 0 passed, 1 accepted, 3 failed, 0 unchecked",
+    ]
+  })
+}
+
 // ## Generated runs
 
 type Few = Int where 1 <= it <= 3

@@ -63,7 +63,10 @@ pub fn run(track: Track, config: Config) -> Tally {
   if tasks.cancel_reason() is some(reason) { fail reason }
   if tally.total() != admitted { panic("every cue that was admitted has been reported") }
 
-  io.write_stdout(tally.line(track.language, track.cues.get(admitted), config.is_accepting))
+  // These are one write, so that no other language can come between them.
+  stale = report.stale_text(track.language, track.accepted.stale_lines(track.cues))
+  summary = tally.line(track.language, track.cues.get(admitted), config.is_accepting)
+  io.write_stdout(stale + summary)
   tally
 }
 

@@ -151,6 +151,10 @@ fn offer_lines(offers: [Acceptance], language: Str) -> Text {
   offers.map(offer => offer.line(language)).join("")
 }
 
+pub fn stale_text(language: Str, line_numbers: [Int]) -> Text {
+  line_numbers.map(number => "{language} acceptance on line {number} matches no cue\n").join("")
+}
+
 // The verdicts on one language's cues so far.
 pub type Tally {
   pub readonly cue_count: Size,
