@@ -1,4 +1,5 @@
 // These tests run the real main on a simulated machine.
+import random
 import sim
 import unix { FakeProcess, Process }
 import server/scenarios {
@@ -918,12 +919,18 @@ fn questions_about(language: Str) -> List<Text> {
   Peers.asked.filter(asked => asked.language == language).map(asked => asked.text).sorted()
 }
 
-fn Run.start(self) -> HostProcess {
+fn Run.start(self, choices: model.Choices) -> HostProcess {
   var arguments = "--min-duration {@shortest * 500}ms --queue-size {@queue_size} --calls {@calls}"
   for index, track in @tracks {
     language = Code.all[index].text
     write_file("{language}.srt", track.file())
     arguments.add(" -l {language} {track.limit.text} {language}.srt")
+  }
+
+  if choices.is_offering { arguments.add(" --offer") }
+  if choices.accepted is some(accepted) {
+    write_file("ok.txt", accepted.map(given => given.line()).join("\n"))
+    arguments.add(" --accept ok.txt")
   }
 
   start_subcheck(arguments)
@@ -962,23 +969,27 @@ fn Run.cancel(self, process: HostProcess, cancels: [Cancel]) -> List<Int> {
 }
 
 // Returns how many cues each language admitted.
-fn Run.expect_like_model(self, cancels: [Cancel]) -> List<Int> {
-  process = @start()
+fn Run.expect_like_model(
+  self,
+  cancels: [Cancel],
+  choices: model.Choices = model.Choices {},
+) -> List<Int> {
+  process = @start(choices)
   admitted = @cancel(process, cancels)
 
   var expected = List<Text>()
   for index, track in @tracks {
     language = Code.all[index].text
-    report = track.report(language, @shortest, admitted[index])
+    report = track.report(language, @shortest, admitted[index], choices)
     expect report_on(language, process.stdout()) == report
     expect questions_about(language) == track.questions(admitted[index])
     expected.append(report)
   }
 
   expect process.stdout().lines().size == expected.size
+  has_failed = expected.any(line => line.contains(" failed: "))
   is_incomplete = expected.any(line => line.contains(" unchecked: ") or line.contains(" canceled "))
-  expect process.exit_code()
-    == if is_incomplete { 3 } else if expected.size > @tracks.size { 1 } else { 0 }
+  expect process.exit_code() == if is_incomplete { 3 } else if has_failed { 1 } else { 0 }
   admitted
 }
 
@@ -988,6 +999,48 @@ test "whichever languages are canceled, and whenever, every report matches the m
 ) {
   set_time_limit(120s)
   with_tool(() => { _ = run.expect_like_model(cancels) })
+}
+
+// A line for each of the run's faults, which is often left out or made to miss by a little.
+fn Run.some_acceptances(self, seed: u64) -> List<model.Acceptance> {
+  var rng = random.new(seed), all = List<model.Acceptance>()
+  for index, track in @tracks {
+    for fault in track.acceptable(Code.all[index].text, @shortest) {
+      (cue, other) = (fault.cue, fault.other)
+      words = model.Words.all[rng.below(model.Words.all.size)]
+      all.push(match rng.below(12) {
+        0 => continue
+        1 => model.Acceptance { ..fault, language: Code.all[rng.below(3)].text }
+        2 => model.Acceptance { ..fault, kind: model.Kind.all[rng.below(model.Kind.all.size)] }
+        3 => model.Acceptance { ..fault, cue: model.Sample { ..cue, words } }
+        4 => model.Acceptance { ..fault, cue: model.Sample { ..cue, length: (cue.length + 1) % 5 } }
+        5 => model.Acceptance {
+          ..fault,
+          other: model.Sample { ..other, start: (other.start + 1) % 13 },
+        }
+        6 | 7 => model.Acceptance { ..fault, cue: other, other: cue }
+        else => fault
+      })
+    }
+  }
+
+  rng.shuffle(edit all)
+  all
+}
+
+test "whatever is offered, accepted or canceled, every report matches the model" (
+  run: Run,
+  cancels: Cancels,
+  is_offering: Bool,
+  seed: u64?,
+) {
+  set_time_limit(120s)
+  choices = model.Choices {
+    is_offering,
+    accepted: seed.map(some_seed => run.some_acceptances(some_seed)),
+  }
+
+  with_tool(() => { _ = run.expect_like_model(cancels, choices) })
 }
 
 // A generated run is often over before its cancel. In these, every cancel cuts its language short.

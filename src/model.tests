@@ -68,24 +68,122 @@ pub fn Track.questions(self, admitted: Int) -> List<Text> {
   questions.sorted()
 }
 
+// ## Acceptances
+
+pub type Kind = overlap | brevity | speed | lazer | mail
+
+// A line of the editor's file. Only an overlap has `other`.
+pub data Acceptance { language: Text, kind: Kind, cue: Sample, other: Sample }
+
+// --offer, and the lines of the file for --accept if there is one.
+pub data Choices { is_offering: Bool = false, accepted: List<Acceptance>? = none }
+
+// The written words as an offer has them, worked out by hand.
+table quoted(words: Words) -> Str {
+  :short         => `"Yes."`
+  :long          => `"Twenty characters..."`
+  :wrong         => `"lazer"`
+  :slow          => `"slow lazer"`
+  :flaky         => `"flaky"`
+  :silent        => `"silent"`
+  :empty         => `""`
+  :invisible     => "\"<i> </i>\\n\\u200f \u{200b}\""
+  :two_lines     => "\"<i>\\\"Ou\u{300} ?\\\"\\n12</i>\""
+  :japanese      => `"{\\an8}メールです"`
+  :right_to_left => "\"\\u202bשלום\\u202c\\n👩\u{200d}🚀\""
+}
+
+fn Sample.spelled(self) -> Text {
+  "{time(@start)} --> {time(@start + @length)} {quoted(@words)}"
+}
+
+pub fn Acceptance.line(self) -> Text {
+  "accept {@language} " + match @kind {
+    :overlap => "overlap {@cue.spelled()} with {@other.spelled()}"
+    :brevity => "brevity {@cue.spelled()}"
+    :speed => "speed {@cue.spelled()}"
+    :lazer => "term \"lazer\" {@cue.spelled()}"
+    :mail => "term \"メール\" {@cue.spelled()}"
+  }
+}
+
+fn Choices.accepts(self, fault: Acceptance) -> Bool {
+  swapped = Acceptance { ..fault, cue: fault.other, other: fault.cue }
+  (@accepted else []).any(given => {
+    given.line() == fault.line() or (fault.kind is :overlap and given.line() == swapped.line())
+  })
+}
+
+// ## The report
+
+// `kind` is none if it can't be accepted, and `other` is the cue that it overlaps.
+data Finding { text: Text, kind: Kind? = none, other: Sample? = none }
+
+fn Finding.offer(self, language: Str, cue: Sample) -> Acceptance? {
+  Acceptance { language, kind: try @kind, cue, other: @other else cue }
+}
+
+// Every fault of a cue, with each of its overlaps, nearest first.
+fn Track.findings(self, index: Int, language: Str, shortest: Shortest) -> List<Finding> {
+  sample = @samples[index]
+  timing_findings(sample, @samples[..index], shortest)
+    + speed_findings(sample, @limit)
+    + wording_findings(sample.words, language)
+}
+
+// A line for every fault in the file that can be accepted.
+pub fn Track.acceptable(self, language: Str, shortest: Shortest) -> List<Acceptance> {
+  var all = List<Acceptance>()
+  for index, sample in @samples {
+    all.append(
+      @findings(index, language, shortest).filter_map(found => found.offer(language, sample))
+    )
+  }
+
+  all
+}
+
 // The report on a language that admitted this many cues.
-pub fn Track.report(self, language: Str, shortest: Shortest, admitted: Int) -> List<Text> {
+pub fn Track.report(
+  self,
+  language: Str,
+  shortest: Shortest,
+  admitted: Int,
+  choices: Choices,
+) -> List<Text> {
   samples = @samples
-  var report = List<Text>(), passed = 0, failed = 0, unchecked = 0
+  var report = List<Text>(), passed = 0, accepted = 0, failed = 0, unchecked = 0
   for index, sample in samples[..admitted] {
-    found = (
-      timing_findings(sample, samples[..index], shortest)
-        + speed_findings(sample, @limit)
-        + wording_findings(sample.words, language)
-    ).join("; ")
+    all = @findings(index, language, shortest)
+    var shown = List<Finding>()
+    for finding in all {
+      is_accepted = finding.offer(language, sample) is some(offer) and choices.accepts(offer)
+      is_further = finding.kind == :overlap and shown.any(nearer => nearer.kind == :overlap)
+      if not is_accepted and not is_further { shown.push(finding) }
+    }
+
+    found = shown.map(finding => finding.text).join("; ")
     if sample.words is :silent {
       unchecked += 1
       report.push("{language} {place(samples, index)} unchecked: {found}")
     } else if found != "" {
       failed += 1
       report.push("{language} {place(samples, index)} failed: {found}")
-    } else {
+    } else if all.is_empty() {
       passed += 1
+    } else {
+      accepted += 1
+    }
+
+    if choices.is_offering {
+      report.append(shown.filter_map(finding => finding.offer(language, sample)?.line()))
+    }
+  }
+
+  for index, given in choices.accepted else [] {
+    is_in_file = samples.has(given.cue) and (given.kind is not :overlap or samples.has(given.other))
+    if given.language == language and not is_in_file {
+      report.push("{language} acceptance on line {index + 1} matches no cue")
     }
   }
 
@@ -95,45 +193,56 @@ pub fn Track.report(self, language: Str, shortest: Shortest, admitted: Int) -> L
     "canceled before {place(samples, admitted)}, after {admitted} of"
   }
 
-  counts = "{passed} passed, {failed} failed, {unchecked} unchecked"
+  counts = if choices.accepted is none {
+    "{passed} passed, {failed} failed, {unchecked} unchecked"
+  } else {
+    "{passed} passed, {accepted} accepted, {failed} failed, {unchecked} unchecked"
+  }
+
   report.push("{language} {ending} {samples.size.with_noun("cue", "cues")}: {counts}")
   report
 }
 
+fn time(halves: Int) -> Text { "00:00:0{halves / 2},{halves % 2 * 5}00" }
+
 fn place(samples: [Sample], index: Int) -> Text {
-  start = samples[index].start
-  "cue {index + 1} at 00:00:0{start / 2},{start % 2 * 5}00"
+  "cue {index + 1} at {time(samples[index].start)}"
 }
 
-fn timing_findings(sample: Sample, earlier: [Sample], shortest: Shortest) -> List<Text> {
-  var found = List<Text>()
+fn timing_findings(sample: Sample, earlier: [Sample], shortest: Shortest) -> List<Finding> {
+  var found = List<Finding>()
   if earlier.last() is some(previous) and not [previous.start, sample.start].is_sorted() {
-    found.push("starts before cue {earlier.size}")
+    found.push(Finding { text: "starts before cue {earlier.size}" })
   }
 
-  if earlier.find_last_where(other => half_seconds(other).has_any(half_seconds(sample)))
-      is some(index) {
-    found.push("overlaps cue {index + 1}")
+  for index, other in reverse earlier {
+    if half_seconds(other).has_any(half_seconds(sample)) {
+      found.push(Finding { text: "overlaps cue {index + 1}", kind: :overlap, other })
+    }
   }
 
-  if sample.length < shortest { found.push("too brief to see at {sample.length * 500} ms") }
+  if sample.length < shortest {
+    found.push(Finding { text: "too brief to see at {sample.length * 500} ms", kind: :brevity })
+  }
+
   found
 }
 
-fn speed_findings(sample: Sample, limit: Limit) -> List<Text> {
-  if sample.words.characters == 0 { return ["has no text"] }
+fn speed_findings(sample: Sample, limit: Limit) -> List<Finding> {
+  if sample.words.characters == 0 { return [Finding { text: "has no text" }] }
   if sample.words.characters * 20 <= sample.length * limit.tenths { return [] }
-  if sample.length == 0 { return ["no time to read it"] }
+  if sample.length == 0 { return [Finding { text: "no time to read it" }] }
 
   speed = (F64(sample.words.characters * 20) / F64(sample.length)).ceil() / 10.0
-  ["too fast at {speed.to_fixed(1)} characters a second (limit {limit.text})"]
+  text = "too fast at {speed.to_fixed(1)} characters a second (limit {limit.text})"
+  [Finding { text, kind: :speed }]
 }
 
-fn wording_findings(words: Words, language: Str) -> List<Text> {
+fn wording_findings(words: Words, language: Str) -> List<Finding> {
   match words {
-    :wrong | :slow => [`"lazer" should be "laser"`]
-    :japanese if language == "ja" => [`"メール" isn't approved`]
-    :silent => ["no answer from the glossary (no response in time)"]
+    :wrong | :slow => [Finding { text: `"lazer" should be "laser"`, kind: :lazer }]
+    :japanese if language == "ja" => [Finding { text: `"メール" isn't approved`, kind: :mail }]
+    :silent => [Finding { text: "no answer from the glossary (no response in time)" }]
     else => []
   }
 }

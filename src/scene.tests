@@ -52,7 +52,9 @@ pub fn well_timed(texts: [Str]) -> Text {
 
 // The lines of the output that are about one language.
 pub fn report_on(language: Str, output: Str) -> List<Text> {
-  output.lines().filter(line => line.starts_with("{language} ")).map(line => "{line}")
+  output.lines()
+    .filter(line => line.starts_with("{language} ") or line.starts_with("accept {language} "))
+    .map(line => "{line}")
 }
 
 pub fn lines(all: [Str]) -> Text { all.join("\n") + "\n" }
