@@ -1043,6 +1043,28 @@ test "whatever is offered, accepted or canceled, every report matches the model"
   with_tool(() => { _ = run.expect_like_model(cancels, choices) })
 }
 
+// Each round can only bring up one more overlap on a cue, so there are as many as there are cues.
+test "giving back every offer leaves only the faults that can't be accepted" (track: model.Track) {
+  set_time_limit(120s)
+  with_tool(() => {
+    write_file("ja.srt", track.file())
+    var given = List<Text>(), report = List<Text>()
+    for _ in 0..=track.samples.size {
+      write_file("ok.txt", given.join("\n"))
+      run = subcheck("--offer --accept ok.txt -l ja {track.limit.text} ja.srt")
+      expect run.stderr == ""
+      report = report_on("ja", run.stdout)
+      offers = report.filter(line => line.starts_with("accept "))
+      expect not offers.any(offer => given.has(offer))
+      if offers.is_empty() { break }
+      given.append(offers)
+    }
+
+    gone = ["overlaps", "too brief", "too fast", "should be", "isn't approved", "matches no cue"]
+    expect not report.any(line => gone.any(words => line.contains(words)))
+  })
+}
+
 // A generated run is often over before its cancel. In these, every cancel cuts its language short.
 test "any of three languages can be canceled midway, and the rest match the model to the end" {
   set_time_limit(120s)

@@ -25,6 +25,8 @@ class HoldingHandler(glossary.Handler):
             return self.stall()
         if self.path == "/drop/check":
             return self.drop()
+        if self.path == "/approve/check":
+            return super().reply(200, {"unapproved": []})
 
         arrived.release()
         may_answer.wait(60)
@@ -139,6 +141,58 @@ def test_long_film():
     ])
 
 
+def test_demo_accepted():
+    french = ["-l", "fr", "18.5", DEMO / "fr.srt"]
+    offers = [
+        'accept fr term "e-mail" 00:00:01,000 --> 00:00:03,100 "Tu as reçu mon e-mail ?"',
+        'accept fr speed 00:00:08,000 --> 00:00:10,000 "Parce que la lampe vient de s\'éteindre."',
+    ]
+    process = start("--offer", *french)
+    output, _ = process.communicate(timeout=120)
+    assert process.returncode == 1 and output.splitlines() == [
+        'fr cue 1 at 00:00:01,000 failed: "e-mail" should be "courriel"',
+        offers[0],
+        "fr cue 4 at 00:00:08,000 failed: too fast at 19.5 characters a second (limit 18.5)",
+        offers[1],
+        "fr finished 4 cues: 2 passed, 2 failed, 0 unchecked",
+    ], output
+
+    Path("ok.txt").write_text("\n".join(offers), encoding="utf-8")
+    expect_reports(start("--accept", "ok.txt", *french), 0, [
+        "fr finished 4 cues: 2 passed, 2 accepted, 0 failed, 0 unchecked",
+    ])
+
+
+def test_many_acceptances():
+    """30 languages each accept 400 cues, have 100 more offered, and have 3,000 stale lines, which
+    are more than a pipe holds. No language's lines may come between another's that go together."""
+    write_film("film.srt", 500)
+    languages = [f"x{index}" for index in range(30)]
+
+    def acceptance(language, n):
+        text = "A light house." if n % 100 == 0 else "Hello."
+        return f'accept {language} brevity {time_text(n)} --> {time_text(n + 1)} "{text}"\n'
+
+    with open("many.txt", "w") as file:
+        for language in languages:
+            file.writelines(acceptance(language, n) for n in range(101, 3501))
+
+    tracks = [word for language in languages for word in ("-l", language, "17", "film.srt")]
+    process = start("--offer", "--accept", "many.txt", "--min-duration", "2s", *tracks, path="/approve")
+    output, errors = process.communicate(timeout=120)
+    assert (process.returncode, errors) == (1, ""), (process.returncode, errors)
+    assert output.count("\n") == 30 * (200 + 3000 + 1)
+    for index, language in enumerate(languages):
+        for n in range(1, 101):
+            finding = f"{language} cue {n} at {time_text(n)} failed: too brief to see at 1000 ms\n"
+            assert finding + acceptance(language, n) in output, finding
+
+        stale = range(index * 3400 + 401, index * 3400 + 3401)
+        ending = "".join(f"{language} acceptance on line {line} matches no cue\n" for line in stale)
+        ending += f"{language} finished 500 cues: 0 passed, 400 accepted, 100 failed, 0 unchecked\n"
+        assert ending in output, language
+
+
 server = glossary.Server(("127.0.0.1", int(os.environ["PORT"])), HoldingHandler)
 threading.Thread(target=server.serve_forever, daemon=True).start()
 test_cancel()  # This comes first, since it lets the glossary's replies go.
@@ -146,3 +200,5 @@ test_demo()
 test_stalled_reply()
 test_lost_call()
 test_long_film()
+test_demo_accepted()
+test_many_acceptances()
