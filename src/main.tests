@@ -1043,6 +1043,26 @@ test "whatever is offered, accepted or canceled, every report matches the model"
   with_tool(() => { _ = run.expect_like_model(cancels, choices) })
 }
 
+// A generated file is often short. In these, most cues overlap several others, and miss several.
+test "in crowded files, the overlaps behind an accepted one match the model" {
+  set_time_limit(120s)
+  seed = u64(each(0..8))
+  var rng = random.new(seed)
+  tracks = List.filled_by(3, at => model.Track {
+    samples: List.filled_by(16, _ => model.Sample {
+      start: rng.below(13),
+      length: rng.below(5),
+      words: model.Words.all[rng.below(model.Words.all.size)],
+    }),
+    limit: model.Limit.all[at + 1],
+    has_crlf: at == 1,
+  })
+
+  run = Run { tracks, shortest: 2, queue_size: 2, calls: 3 }
+  choices = model.Choices { is_offering: true, accepted: run.some_acceptances(seed) }
+  with_tool(() => { _ = run.expect_like_model([], choices) })
+}
+
 // Each round can only bring up one more overlap on a cue, so there are as many as there are cues.
 test "giving back every offer leaves only the faults that can't be accepted" (track: model.Track) {
   set_time_limit(120s)
