@@ -114,6 +114,23 @@ fn run(options: Options) -> u8 {
     any read_cues(_) returned cues { track.cues == cues }
   }
 
+  // It hides only what the --accept file accepts in its own language, and nothing if there's none.
+  claim before Accepted.new(all_lines, _) {
+    if options.accept is some(file) {
+      last read_acceptances(given) returned lines
+        and given.path() == file.path()
+        and all_lines == lines
+    } else {
+      all_lines.is_empty()
+    }
+  }
+
+  claim before pipeline.run(track, _) {
+    any Accepted.new(_, language) returned own {
+      language == track.language and track.accepted.lines == own.lines
+    }
+  }
+
   // None starts until its calls are known to fit beside those of the others.
   claim before pipeline.run(track, config) {
     last check_calls(checked, calls, allowed) returned _

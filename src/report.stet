@@ -118,6 +118,20 @@ fn term_text(term: glossary.Term) -> Text {
 // Returns an acceptance for each fault that can have one, in the order of the cue's line. `file`
 // has all of the language's cues.
 pub fn Checked.offers(self, file: [Cue]) -> List<Acceptance> {
+  // Each offer is for this cue as it's written, and for a fault that it has.
+  claim every offer in result {
+    offer.cue.span == @cue.span
+      and offer.cue.written == @cue.written
+      and @has_fault(offer.fault, file)
+  }
+
+  // No such fault is left out.
+  claim every fault: acceptance.Fault {
+    if @has_fault(fault, file) {
+      any offer in result { offer.fault == fault }
+    }
+  }
+
   var faults = List<acceptance.Fault>()
   if @timing.overlaps is some(number) { faults.push(:overlap(file[number - 1].identity())) }
   if @is_too_brief_to_see() { faults.push(:brevity) }
@@ -127,6 +141,18 @@ pub fn Checked.offers(self, file: [Cue]) -> List<Acceptance> {
   }
 
   faults.map(fault => Acceptance { cue: @cue.identity(), fault })
+}
+
+spec fn Checked.has_fault(self, fault: acceptance.Fault, file: [Cue]) -> Bool {
+  match fault {
+    :overlap(other) => @timing.overlaps is some(number)
+      and file.get(number - 1) is some(earlier)
+      and other.span == earlier.span
+      and other.written == earlier.written
+    :brevity => @timing.is_too_brief and @cue.span.start <= @cue.span.end
+    :speed => @reading is some(:too_fast(too_fast)) and too_fast.speed is not none
+    :term(text) => @wording is :answered(terms) and any term in terms { term.term == text }
+  }
 }
 
 // These leave out "ends before it starts" and "no time to read it", which can't be accepted.
@@ -141,7 +167,9 @@ pub fn Checked.is_too_fast_at_a_speed(self) -> Bool {
 // Returns the cue's line and any offers, as one text so that no other language can come between.
 pub fn Checked.entry(self, language: Str, file: [Cue], is_offering: Bool) -> Text? {
   claim (result is none) == (@line(language) is none)
-  claim if not is_offering { result == @line(language) }
+  claim if result is some(entry) and @line(language) is some(line) {
+    entry == if is_offering { line + offer_lines(@offers(file), language) } else { line }
+  }
 
   line = try @line(language)
   if is_offering { line + offer_lines(@offers(file), language) } else { line }
