@@ -11,7 +11,7 @@ Build it with `stet build`, start the demo's glossary, and give each language's 
     python3 demo/glossary.py 8080 &
     tmp/main --glossary http://127.0.0.1:8080 -l en 17 demo/en.srt -l fr 18.5 demo/fr.srt
 
-It prints a line for each cue that didn't pass, and then a summary of the language. A language's lines are in cue order, though other languages' may come between them.
+It prints a line for each cue that failed or is unchecked, and then a summary of the language. A language's lines are in cue order, though other languages' may come between them.
 
     en cue 2 at 00:00:03,200 failed: overlaps cue 1; "light house" should be "lighthouse"
     en cue 3 at 00:00:07,000 failed: too brief to see at 400 ms
@@ -33,14 +33,33 @@ Since it reads standard input, add `< /dev/null` to run it in a shell's backgrou
 | `--attempts` | 3 | The most attempts to get the glossary's answer for a cue |
 | `--calls` | 4 | The calls that each language makes at once |
 | `--queue-size` | 4 | The size of each queue. A language's pipeline holds at most three times this many cues, plus `--calls` |
+| `--offer` | | After a cue's line, print the lines that would accept its faults |
+| `--accept` | | A file of such lines, whose faults are hidden |
 
 | Exit code | Meaning |
 |-|-|
-| 0 | Every cue of every language passed |
+| 0 | Every cue of every language passed or was accepted |
 | 1 | Every cue was checked, and some failed |
 | 2 | An option or a file is wrong, or `--calls` is too high, and nothing was checked |
 | 3 | Some cues are unchecked, or were left out by a cancel. Others may have failed |
 | 4 | The report couldn't be written |
+
+### Accepting a finding
+Some findings are deliberate. With `--offer`, a cue's line is followed by a line for each of its faults that can be accepted, which are `overlaps`, `too brief to see`, `too fast at` and the glossary's terms:
+
+    en cue 2 at 00:00:03,200 failed: overlaps cue 1; "light house" should be "lighthouse"
+    accept en overlap 00:00:03,200 --> 00:00:06,000 "<i>Meet me at the light\nhouse at nine.</i>" with 00:00:01,000 --> 00:00:03,500 "Did you get my message?"
+    accept en term "light house" 00:00:03,200 --> 00:00:06,000 "<i>Meet me at the light\nhouse at nine.</i>"
+    en cue 3 at 00:00:07,000 failed: too brief to see at 400 ms
+    accept en brevity 00:00:07,000 --> 00:00:07,400 "Why?"
+
+Copy the ones that you agree with into one file for all languages, and give it as `--accept FILE`. The two options work alone or together.
+- A line accepts just that fault, in that language, for any cue with exactly those times and that text, tags included. Cue numbers, the limits and the glossary's suggested replacement don't matter.
+- An overlap is accepted for just that pair, in either order. The report then names the nearest earlier cue whose overlap isn't accepted.
+- Accepted faults are neither listed nor offered. A cue whose faults are all accepted gets no line, and the summary counts it apart, as in `2 passed, 1 accepted, 1 failed, 0 unchecked`. But the glossary is still asked, and a cue that it never answers for is unchecked.
+- A line is stale if its cue, or either of its two, isn't in that language's file. It gets `en acceptance on line 7 matches no cue` just before the summary, which doesn't affect the exit code. Lines for languages outside the run are ignored.
+
+The file is UTF-8, and may have a byte order mark or Windows line endings. Spaces at a line's ends, blank lines and lines that begin with `#` are skipped. Any other line that isn't an acceptance, in any language, stops the run before any call, with a message that names it, as in `ok.txt:3`.
 
 ### The limit on open files
 All languages share the files that the system lets subcheck open, so it refuses a run whose calls could use them up. The message gives the largest `--calls` that would fit, or says that none would.
@@ -61,12 +80,14 @@ The service responds with status 200 and the terms that aren't approved. `approv
 A timeout, which covers the whole reply, a broken connection, an unreadable reply and the statuses 408, 429 and 5xx are retried. Any other status, such as a 404 for an unknown language, leaves the cue unchecked at once. If a reused connection closes before any reply, the call is sent once more within the same attempt, so the service may get a question up to twice `--attempts` times.
 
 ## What's proved, and what's tested
-These are proved. Each ends with where its proof stops.
-- **Files.** Each paragraph of a file becomes one cue, in order, with the times on its second line and all of its other text. A file is refused just when it has no paragraphs, one doesn't begin with a number and times, or a line of text looks like times. A pipeline gets all of a file's cues. Splitting the file into lines, reading the times and settings, putting a cue's text together without its tags and deciding what looks like times are only tested, the last with each one-character slip of several kinds. Times that are mangled enough, with no blank line before them, are still read as text.
+These are proved. Each ends with where its proof stops. Timing, Speed and Wording are about what the checks find, before any accepted fault is hidden.
+- **Files.** Each paragraph of a file becomes one cue, in order, with the times on its second line and all of its other text. A file is refused just when it has no paragraphs, one doesn't begin with a number and times, or a line of text looks like times. A pipeline gets all of a file's cues. Splitting the file into lines, reading the times and settings, putting a cue's text together with and without its tags and deciding what looks like times are only tested, the last with each one-character slip of several kinds. Times that are mangled enough, with no blank line before them, are still read as text.
 - **Timing.** A cue is blamed for its start just when that's earlier than the start of the cue just before it, and that cue is named. So until one is blamed, all of the starts are in order. A cue is blamed for an overlap just when it shares a moment on screen with an earlier one, and the nearest such cue is named. It's too brief just when it's shorter than the minimum.
 - **Speed.** A cue passes just when it has characters to read, and a viewer who reads at the limit can finish them in its time on screen. It's blamed for having no text just when it has none. A reported speed is the lowest limit that would pass it. Counting its characters is only tested.
 - **Wording.** Every call about a cue posts that cue's text and language, and there's at least one attempt and at most `--attempts`. An answer is the list of terms in a whole, well-formed reply with status 200 to one of those calls, and a cue is only left without one if no such reply came. The timeouts, the waits, the resend within an attempt and which failures are retried are only tested.
-- **Verdicts.** A cue passes just when all three checks passed it, and is unchecked just when the glossary didn't answer. One that didn't pass gets a single line, which lists each of its faults and no others, and the glossary's words can't add a line. The words for each fault, and the summary, are only tested.
+- **Verdicts.** A cue passes just when all three checks passed it, and is unchecked just when the glossary didn't answer. One that failed or is unchecked gets a single line, which lists each of its faults that isn't hidden and no others, and the glossary's words can't add a line. The words for each fault, and the summary, are only tested.
+- **Accepting.** A fault is hidden just when it's of a kind that can be accepted, and a line that was read from the `--accept` file has that language, that fault and that cue's times and text. The overlap that's left is the nearest one whose pair no line has, in either order. Hiding never makes a cue pass or a good one fail, and a cue that the glossary didn't answer for stays unchecked. The lines that are found stale are just those that name a cue which isn't in the file. Reading the file's lines, and printing the stale ones, are only tested.
+- **Offers.** A cue's offers are for just those of the faults on its line that can be accepted, with its own times and text, and they're written together with that line. Their order, their spelling and that an offered line reads back as the same acceptance are only tested, the last with every Unicode character.
 - **Exit code.** Given each language's counts, it's 3 just when a cue is unchecked or was left out, and otherwise 1 if any failed and 0 if none did. That `main` returns this for all of the languages, and the codes 2 and 4, are only tested.
 - **Order.** The collator lets cues out in order, and skips, repeats and loses none that it was given. Each is printed and counted in that order.
 - **Admission.** Each language has a gate of its own, which never has more cues outstanding than its capacity, and admits none once it's canceled. A wait at the gate succeeds just when the gate has admitted the cue. Admitting, reporting or canceling in one language leaves the other gates as they were. Reading a `cancel`, working out the capacity, and that a wait neither hangs nor gives up early are only tested.
@@ -75,4 +96,4 @@ These are proved. Each ends with where its proof stops.
 
 These are checked on every run, which panics if one is false: every admitted cue is reported exactly once, and no language has more verdicts than cues.
 
-The rest is only tested: the options, that each language gets its own file and limit, and the tasks and queues that join the stages. That includes that a canceled language drains, that languages don't hold each other up and that the run ends. The tests run the whole program against a fake glossary that stalls, fails and answers out of order. They compare generated runs with a plain model, with up to three languages, each with its own limit, text in several scripts and lines, and cancels of any of them. The scripts in test/, which need Python 3 and `openssl`, run the built program over real connections. One stalls all but one language under real limits on open files, by http and https, though only to a host with one address.
+The rest is only tested: the options, that each language gets its own file and limit, and the tasks and queues that join the stages. That includes that a canceled language drains, that languages don't hold each other up and that the run ends. The tests run the whole program against a fake glossary that stalls, fails and answers out of order. They compare generated runs with a plain model, with up to three languages, each with its own limit, text in several scripts and lines, cancels of any of them, offers, and acceptances that match or just miss. The scripts in test/, which need Python 3 and `openssl`, run the built program over real connections. One stalls all but one language under real limits on open files, by http and https, though only to a host with one address.
