@@ -1,7 +1,7 @@
 # Notes
 
 ## Open questions about the spec
-- **Should an accepted overlap of two identical cues go stale once one of them is deleted?** It doesn't, since both of the line's cues still match the one that's left. So if the copy comes back, its overlap is still accepted.
+- **Should `--give-up` count all languages together, and stop them all?** It doesn't: each language counts its own cues, and only it stops asking. The ticket says to stop asking the glossary, but rule 5 comes first, and a shared count would let 404s for one language leave a healthy one unchecked. So if the glossary is down for all, each language waits for its own N cues, which they do at the same time.
 
 ## Rules that must always hold
 1. A cue passes only if timing, reading speed and the glossary all passed it. One that the glossary never answered for is marked unchecked.
@@ -15,6 +15,8 @@
 9. A fault is hidden only if I accepted that very fault, in that language, for the cue or pair as it now stands. A cue with a hidden fault never counts as passed.
 10. Every offered line, given back unchanged, accepts its fault, whatever the text holds.
 11. A cue that the glossary never answered for is never accepted.
+12. A cue that wasn't asked about is unchecked, and its other faults are still reported.
+13. If the glossary answers for every cue, `--give-up` changes nothing.
 
 ## Other rules that a user would notice
 - A cue with faults and no answer from the glossary is unchecked, and its faults that aren't accepted are listed all the same.
@@ -33,7 +35,9 @@
 - A tag's name may be followed by attributes such as `color=red`, but not by plain words. So `<I think so>` is text, as is anything else in brackets.
 - A cue with no characters fails with `has no text`, after its timing faults and before the glossary's. A lone `♪` is text. The file isn't refused, and the cue can still overlap or be too brief.
 - A limit may have one decimal place. A cue that's exactly at it passes, and a reported speed is rounded up.
-- The glossary is asked about every cue, even one that has already failed another check.
+- Until a language gives up on it, the glossary is asked about every cue, even one that has already failed another check.
+- With `--give-up N`, a language stops asking for the rest of the run once N of its cues in a row have had no answer, for any reason. A cue counts once, when its last attempt ends, so the order isn't always the file's. Any answer starts the count again, even on a retry or with unapproved terms.
+- Cues that are being asked about when a language gives up keep all their attempts, and an answer to one doesn't restart the asking. A cue that's only waiting in a queue isn't asked about, even in a canceled pipeline.
 - The wait before a retry starts at up to 200 ms and doubles. Retry-After is obeyed, but no wait is over 30 s.
 - `starts before cue N`, `ends before it starts`, `no time to read it` and `has no text` are never offered, and no line of an `--accept` file hides them.
 - An accepted overlap counts the later cue as accepted. The earlier one has no fault, and passes.
@@ -42,6 +46,7 @@
 - A refusal names the first bad line of the `--accept` file. If the file isn't UTF-8, it names just the file.
 - In an offer, a control character has JSON's short escape if there is one, such as `\t`. Anything else that's unsafe to print is written like `\u200f`.
 - An acceptance whose cue is still in the file isn't stale, even if the cue no longer has that fault.
+- An accepted overlap of two identical cues doesn't go stale when one is deleted, since both of the line's cues match the one that's left. So if the copy comes back, its overlap is still accepted.
 - A cancel has to spell the language's code exactly. It's acknowledged on standard error, as is a command that isn't understood. The end of standard input cancels nothing.
-- Cues in a canceled pipeline keep all their retries. If the last cue was already admitted, the language is reported as finished.
+- A cancel takes no retries from the cues in its pipeline. If the last cue was already admitted, the language is reported as finished.
 - Ctrl-C ends the whole run at once, with no summaries.
