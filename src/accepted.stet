@@ -63,7 +63,7 @@ pub fn Accepted.hide(self, checked: Checked, file: [Cue]) -> Checked {
 
   // Whatever the file says, it can't pass a cue, fail a good one or stand in for the glossary.
   claim (result.verdict() is :passed) == (checked.verdict() is :passed)
-  claim (result.verdict() is :unchecked) == (checked.wording is :unanswered(_))
+  claim (result.verdict() is :unchecked) == (checked.wording is :unanswered(_) | :not_asked)
   claim if result.verdict() is :accepted {
     checked.verdict() is :failed or checked.has_accepted_fault
   }

@@ -9,7 +9,7 @@ pub type Glossary { api: web.Client, attempts: Attempts }
 // A term in a cue that isn't approved, and what to write instead if the glossary says.
 pub data Term is Json { term: Text, approved: Text? }
 
-pub type Answer = answered(unapproved: List<Term>) | unanswered(reason: Text)
+pub type Answer = answered(unapproved: List<Term>) | unanswered(reason: Text) | not_asked
 
 data Question is Json { language: Text, text: Text }
 
@@ -59,6 +59,7 @@ pub fn Glossary.check(self, language: Str, text: Str) -> Answer {
   // There's always an attempt, but no more than the editor allows. Within one, the client sends the
   // call again if a reused connection closes before any reply.
   claim 1 <= web.Client.send.calls.size <= @attempts
+  claim result is not :not_asked
 
   question = json.encode(Question { language, text })
   var retries = backoff.Backoff.new(@attempts, first_retry_delay, max_retry_delay)

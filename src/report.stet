@@ -27,7 +27,7 @@ pub fn Checked.verdict(self) -> Verdict {
       and @wording is :answered(terms)
       and terms.is_empty())
   claim if result is :passed | :accepted { (result is :accepted) == @has_accepted_fault }
-  claim (result is :unchecked) == (@wording is :unanswered(_))
+  claim (result is :unchecked) == (@wording is :unanswered(_) | :not_asked)
 
   :answered(unapproved) = @wording else return :unchecked
   is_mistimed =
@@ -74,6 +74,7 @@ fn Checked.findings(self) -> List<Text> {
   claim match @wording {
     :answered(unapproved) => every term in unapproved { result.has(term_text(term)) }
     :unanswered(reason) => result.has("no answer from the glossary ({reason})")
+    :not_asked => result.last() == "not asked, since the glossary wasn't answering"
   }
 
   // Nothing else is, and no cue is held back without a reason.
@@ -95,6 +96,7 @@ fn Checked.findings(self) -> List<Text> {
   match @wording {
     :answered(unapproved) => for term in unapproved { findings.push(term_text(term)) }
     :unanswered(reason) => findings.push("no answer from the glossary ({reason})")
+    :not_asked => findings.push("not asked, since the glossary wasn't answering")
   }
 
   findings

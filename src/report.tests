@@ -26,6 +26,8 @@ test "a cue with every fault gets one line that lists them all" {
     == "ja cue 1204 at 01:02:03,004 failed: {faults}; \"メール\" should be \"Eメール\"; \"darn\" isn't approved\n"
   expect faulty_cue(:unanswered("status 503")).line("ja")
     == "ja cue 1204 at 01:02:03,004 unchecked: {faults}; no answer from the glossary (status 503)\n"
+  expect faulty_cue(:not_asked).line("ja")
+    == "ja cue 1204 at 01:02:03,004 unchecked: {faults}; not asked, since the glossary wasn't answering\n"
 }
 
 fn tally_of(cue_count: Size, verdicts: [Verdict]) -> Tally {
