@@ -9,6 +9,7 @@ import system
 import tasks
 import ./acceptance
 import ./accepted { Accepted }
+import ./breaker
 import ./commands
 import ./cues { Cue, Language }
 import ./gates { AllGates, Gates }
@@ -27,6 +28,7 @@ data Options {
   min_duration: PositiveDuration = 833ms,  // a cue that's shown for less is too brief to see
   timeout: PositiveDuration = 2s,  // how long to wait for each call to the glossary
   attempts: glossary.Attempts = 3,  // how many times to ask the glossary about a cue
+  give_up: breaker.Limit?,  // a language stops asking once N cues in a row have had no answer
   queue_size: pipeline.Count = 4,  // how many cues each queue holds
   calls: pipeline.Count = 4,  // how many glossary calls each language makes at once
   offer: Bool,  // after each finding, print the lines that would accept its faults
@@ -156,6 +158,7 @@ fn run(options: Options) -> u8 {
   config = pipeline.Config {
     min_duration: options.min_duration,
     glossary: configured_glossary(options),
+    give_up: options.give_up,
     queue_size: options.queue_size,
     calls: options.calls,
     is_offering: options.offer,

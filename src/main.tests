@@ -891,6 +891,106 @@ test "a canceled summary counts accepted cues, and a cue that's left out isn't s
   })
 }
 
+// ## Giving up
+
+const not_asked = "not asked, since the glossary wasn't answering"
+const unavailable = "no answer from the glossary (status 503)"
+
+// A file with no faults of timing or speed, whose cues start at 1, 4, 7 seconds and so on.
+fn every_three_seconds(texts: [Text]) -> Text {
+  srt_file(List.filled_by(texts.size, index => {
+    (cues.Time(index * 3000 + 1000), cues.Time(index * 3000 + 3000), texts[index][..])
+  }))
+}
+
+test "an answer on a retry starts the count again, and the cues after the limit cause no call" {
+  with_tool(() => {
+    write_file("en.srt", every_three_seconds([
+      "1 broken", "2 flaky", "3 broken", "4 broken", "5", "6",
+    ]))
+    expect subcheck("--calls 1 --attempts 2 --give-up 2 -l en 17 en.srt") == incomplete([
+      "en cue 1 at 00:00:01,000 unchecked: {unavailable}",
+      "en cue 3 at 00:00:07,000 unchecked: {unavailable}",
+      "en cue 4 at 00:00:10,000 unchecked: {unavailable}",
+      "en cue 5 at 00:00:13,000 unchecked: {not_asked}",
+      "en cue 6 at 00:00:16,000 unchecked: {not_asked}",
+      "en finished 6 cues: 1 passed, 0 failed, 5 unchecked",
+    ])
+    expect Peers.asked.map(asked => asked.text[..1]).join("") == "11223344"
+  })
+}
+
+test "each cue counts once toward giving up, however many attempts it has" {
+  with_tool(() => {
+    (cue_count, attempts, limit) = each((3, 1, 3), (3, 3, 2), (60, 3, 3))
+    write_file("en.srt", every_three_seconds(List.filled_by(cue_count, at => "Line {at + 1}")))
+    var report = ""
+    for index in 0..cue_count {
+      place = "cue {index + 1} at {cues.time_text(cues.Time(index * 3000 + 1000))}"
+      report.add("en {place} unchecked: {if index < limit { no_answer } else { not_asked }}\n")
+    }
+
+    report.add("en finished {cue_count} cues: 0 passed, 0 failed, {cue_count} unchecked\n")
+    options = "--calls 1 --attempts {attempts} --give-up {limit}"
+    expect run_command("--glossary http://127.0.0.1:1 {options} -l en 17 en.srt")
+      == CommandResult { exit_code: 3, stdout: report }
+  })
+}
+
+test "a cue that isn't asked about still gets its other checks" {
+  with_tool(() => {
+    write_file("en.srt", srt_file([
+      (1000, 3000, "Where is it?"),
+      (4000, 6000, "Under the stairs."),
+      (7000, 9000, "Thank you."),
+      (8500, 8900, "Wait for me!"),
+      (8000, 8400, "<i></i>"),
+    ]))
+    expect subcheck_alone("--calls 1 --give-up 2 -l en 17 en.srt") == incomplete([
+      "en cue 1 at 00:00:01,000 unchecked: {no_answer}",
+      "en cue 2 at 00:00:04,000 unchecked: {no_answer}",
+      "en cue 3 at 00:00:07,000 unchecked: {not_asked}",
+      "en cue 4 at 00:00:08,500 unchecked: overlaps cue 3; too brief to see at 400 ms; too fast at 30.0 characters a second (limit 17.0); {not_asked}",
+      "en cue 5 at 00:00:08,000 unchecked: starts before cue 4; overlaps cue 3; too brief to see at 400 ms; has no text; {not_asked}",
+      "en finished 5 cues: 0 passed, 0 failed, 5 unchecked",
+    ])
+  })
+}
+
+test "a cue that isn't asked about has its faults offered or hidden, but is never accepted" {
+  with_tool(() => {
+    write_file("fr.srt", srt_file([
+      (1000, 3500, "Où est-il ?"),
+      (2000, 6000, `{\an8}LONDRES`),
+      (7000, 7400, "Zut, cours !"),
+    ]))
+    zut = `00:00:07,000 --> 00:00:07,400 "Zut, cours !"`
+    write_file("ok.txt", lines([
+      `accept fr overlap 00:00:02,000 --> 00:00:06,000 "{\\an8}LONDRES" with 00:00:01,000 --> 00:00:03,500 "Où est-il ?"`,
+      "accept fr brevity {zut}",
+      "accept fr term \"Zut\" {zut}",
+      `accept fr speed 00:00:09,000 --> 00:00:09,500 "Parti."`,
+    ]))
+    run = subcheck_alone("--calls 1 --give-up 1 --accept ok.txt --offer -l fr 17 fr.srt")
+    expect run == incomplete([
+      "fr cue 1 at 00:00:01,000 unchecked: {no_answer}",
+      "fr cue 2 at 00:00:02,000 unchecked: {not_asked}",
+      "fr cue 3 at 00:00:07,000 unchecked: too fast at 30.0 characters a second (limit 17.0); {not_asked}",
+      "accept fr speed {zut}",
+      "fr acceptance on line 4 matches no cue",
+      "fr finished 3 cues: 0 passed, 0 accepted, 0 failed, 3 unchecked",
+    ])
+  })
+}
+
+test "--give-up takes only a whole number of at least 1" {
+  with_tool(() => {
+    run = subcheck("-l en 17 good.srt --give-up {each("0", "-1", "1.5", "two", "2s", "")}")
+    expect run.exit_code == 2 and run.stdout == "" and run.stderr.contains("--give-up")
+    expect Peers.asked.is_empty()
+  })
+}
+
 // ## Generated runs
 
 type Few = Int where 1 <= it <= 3

@@ -11,10 +11,11 @@ import io
 import queue { Queue, Request, Response }
 import tasks
 import ./accepted { Accepted }
+import ./breaker { Breaker }
 import ./collator { Collator }
 import ./cues { Cue }
 import ./gates { Gates }
-import ./glossary { Glossary }
+import ./glossary { Answer, Glossary }
 import ./report { Checked, Tally }
 import ./speed
 import ./timing
@@ -28,6 +29,7 @@ pub type Count = u32 where it >= 1
 pub data Config {
   min_duration: Duration,
   glossary: Glossary,
+  give_up: breaker.Limit?,
   queue_size: Count,
   calls: Count,
   is_offering: Bool,
@@ -156,13 +158,19 @@ fn check_speed(limit: speed.Limit) {
   queue.close(wording_queue)
 }
 
+shared port Asking = Breaker { has_given_up, record }
+
 // Several tasks share this stage, so cues can leave it out of order.
 fn check_wording(track: Track, config: Config) {
-  // Each task makes one call at a time, and main has only made sure of open files for this many.
-  tasks.each_index(
-    min(Int(config.calls), track.cues.size),
-    _ => ask_glossary(track.language, config.glossary),
-  )
+  // Each language has its own breaker, so that its failed calls can't change another's report.
+  with Asking = Breaker.new(config.give_up) {
+    // Each task makes one call at a time, and main has only made sure of open files for this many.
+    tasks.each_index(
+      min(Int(config.calls), track.cues.size),
+      _ => ask_glossary(track.language, config.glossary),
+    )
+  }
+
   queue.close(report_queue)
 }
 
@@ -171,16 +179,24 @@ fn ask_glossary(language: Str, glossary: Glossary) {
   claim before queue.pop<Paced>(_) { queue.pop.calls.size == queue.put.calls.size }
   claim before queue.put<Checked>(_, checked) {
     last queue.pop<Paced>(_) returned :ok(Paced { cue, timing, reading })
-      and last Glossary.check(_, asked_language, text) returned wording
+      and last ask_unless_given_up(_, asked_language, text) returned wording
       and asked_language == language
       and text == cue.text
       and checked == Checked { cue, timing, reading, wording }
   }
 
   while queue.pop(wording_queue) is :ok(Paced { cue, timing, reading }) {
-    wording = glossary.check(language, cue.text)
+    wording = ask_unless_given_up(glossary, language, cue.text)
     if not queue.put(report_queue, Checked { cue, timing, reading, wording }) { break }
   }
+}
+
+fn ask_unless_given_up(glossary: Glossary, language: Str, text: Str) -> Answer {
+  if Asking.has_given_up() { return :not_asked }
+
+  answer = glossary.check(language, text)
+  Asking.record(answer is :answered(_))
+  answer
 }
 
 fn print_findings(track: Track, is_offering: Bool) -> Tally {

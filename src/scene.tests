@@ -17,7 +17,7 @@ pub FakeGlossary is Peers {
     @asked.push(Asked { language, text, at: request.at })
 
     if text.contains("broken") { return FakeResponse { status: 503 } }
-    if text.contains("flaky") and not is_repeat { return FakeResponse { status: 500 } }
+    if text.contains("flaky") and not is_repeat { return FakeResponse { status: 503 } }
     if text.contains("busy") and not is_repeat {
       return FakeResponse { status: 429, headers: [("retry-after", "3600")] }
     }
