@@ -991,6 +991,99 @@ test "--give-up takes only a whole number of at least 1" {
   })
 }
 
+test "a cue counts toward giving up whatever left it without an answer" {
+  with_tool(() => {
+    _ = peer_address("glossary")
+    set_peer_behavior(
+      "glossary",
+      each(
+        Behavior { response: :down },
+        Behavior { response: :drop },
+        Behavior { response: :stall },
+        Behavior { response: :status(404) },
+        Behavior { body: "<html>" },
+      ),
+    )
+    write_file("en.srt", well_timed(["A", "B", "C"]))
+    report = subcheck("--calls 1 --give-up 2 -l en 17 en.srt").stdout.lines().map(line => "{line}")
+    expect report.size == 4 and report[..2].all(line => line.contains("no answer from"))
+    expect report[2] == "en cue 3 at 00:03:00,000 unchecked: {not_asked}"
+  })
+}
+
+test "cues that are being asked about keep their attempts, and an answer doesn't restart the asking" {
+  with_tool(() => {
+    // Cue 3 ends first. The last four only enter the pipeline after cue 1's answer.
+    write_file("en.srt", well_timed(["busy lazer", "silent", "broken"] + List.filled(7, "A"[..])))
+    run = subcheck("--calls 3 --queue-size 1 --give-up 1 -l en 17 en.srt")
+    expect run.exit_code == 3 and run.stdout.count(not_asked) == 7
+    expect run.stdout.starts_with(lines([
+      `en cue 1 at 00:01:00,000 failed: "lazer" should be "laser"`,
+      "en cue 2 at 00:02:00,000 unchecked: no answer from the glossary (no response in time)",
+      "en cue 3 at 00:03:00,000 unchecked: {unavailable}",
+    ]))
+    expect questions_about("en")
+      == ["broken", "broken", "broken", "busy lazer", "busy lazer", "silent", "silent", "silent"]
+  })
+}
+
+test "cues are in a row by when they end, and not by their order in the file" {
+  with_tool(() => {
+    // Cue 1 times out after 2 seconds. In a.srt it follows cue 3, and in b.srt an answer.
+    write_file("a.srt", well_timed(["silent", "B", "broken", "silent", "E"]))
+    write_file("b.srt", well_timed(["silent", "broken", "slow lazer", "slow", "slow", "slow", "G"]))
+    run = subcheck("--calls 2 --attempts 1 --give-up 2 -l a 17 a.srt -l b 17 b.srt")
+    expect report_on("a", run.stdout)[3..] == [
+      "a cue 5 at 00:05:00,000 unchecked: {not_asked}",
+      "a finished 5 cues: 1 passed, 0 failed, 4 unchecked",
+    ]
+    expect report_on("b", run.stdout).last() == "b finished 7 cues: 4 passed, 1 failed, 2 unchecked"
+  })
+}
+
+test "each language gives up by its own cues alone" {
+  with_tool(() => {
+    // French has answers all through German's timeouts, and a failure between each two.
+    write_file("de.srt", well_timed(List.filled(10, "silent")))
+    write_file("fr.srt", well_timed(List.filled_by(20, at => ["broken", "slow"][at % 2])))
+    options = "--calls 1 --attempts 1 --give-up 2"
+    together = subcheck("{options} -l de 17 de.srt -l fr 17 fr.srt").stdout
+    expect questions_about("de").size == 2 and questions_about("fr").size == 20
+    for language in ["de", "fr"] {
+      alone = subcheck("{options} -l {language} 17 {language}.srt").stdout
+      expect report_on(language, together) == report_on(language, alone)
+    }
+  })
+}
+
+test "when the glossary hangs, a film waits for just two rounds of cues" {
+  with_tool(() => {
+    write_file("en.srt", every_three_seconds(List.filled(200, "silent")))
+    process = start_subcheck("--give-up 3 -l en 17 en.srt")
+
+    // A round takes up to 6.6 s. The first two cues to end make way for two more.
+    expect process.wait_for_exit(14s) == 3
+    expect Peers.asked.size == 6 * 3 and process.stdout().count(not_asked) == 194
+  })
+}
+
+test "a canceled language that gives up still reports the cues in its pipeline, and no others" {
+  with_tool(() => {
+    write_file("en.srt", well_timed(["silent", "B", "C", "D", "E"]))
+    process = start_subcheck("--calls 1 --queue-size 1 --give-up 1 -l en 17 en.srt")
+    wait(1s)
+    process.type_text("cancel en\n")
+    expect process.wait_for_exit(1m) == 3
+    expect process.stdout().lines()[1..] == [
+      "en cue 2 at 00:02:00,000 unchecked: {not_asked}",
+      "en cue 3 at 00:03:00,000 unchecked: {not_asked}",
+      "en cue 4 at 00:04:00,000 unchecked: {not_asked}",
+      "en canceled before cue 5 at 00:05:00,000, after 4 of 5 cues: 0 passed, 0 failed, 4 unchecked",
+    ]
+    expect Peers.asked.size == 3
+  })
+}
+
 // ## Generated runs
 
 type Few = Int where 1 <= it <= 3
