@@ -1120,6 +1120,7 @@ fn Run.start(self, choices: model.Choices) -> HostProcess {
     arguments.add(" -l {language} {track.limit.text} {language}.srt")
   }
 
+  if choices.give_up is some(count) { arguments.add(" --give-up {count}") }
   if choices.is_offering { arguments.add(" --offer") }
   if choices.accepted is some(accepted) {
     write_file("ok.txt", accepted.map(given => given.line()).join("\n"))
@@ -1175,7 +1176,7 @@ fn Run.expect_like_model(
     language = Code.all[index].text
     report = track.report(language, @shortest, admitted[index], choices)
     expect report_on(language, process.stdout()) == report
-    expect questions_about(language) == track.questions(admitted[index])
+    expect questions_about(language) == track.questions(admitted[index], choices.give_up)
     expected.append(report)
   }
 
@@ -1234,6 +1235,43 @@ test "whatever is offered, accepted or canceled, every report matches the model"
   }
 
   with_tool(() => { _ = run.expect_like_model(cancels, choices) })
+}
+
+fn Run.with_words(self, replaced: fn(model.Words) -> model.Words) -> Run {
+  tracks = @tracks.map(track => model.Track {
+    ..track,
+    samples: track.samples.map(sample => model.Sample { ..sample, words: replaced(sample.words) }),
+  })
+
+  Run { ..self, tracks }
+}
+
+test "whichever languages give up, and whenever, every report matches the model" (
+  generated: Run,
+  give_up: Few,
+  cancels: Cancels,
+  seed: u64,
+) {
+  set_time_limit(120s)
+
+  // About half of the cues get no answer, so that several often come in a row.
+  var rng = random.new(seed)
+  run = Run {
+    ..generated.with_words(words => if rng.below(2) == 0 { :silent } else { words }),
+    calls: 1,
+  }
+
+  choices = model.Choices { is_offering: true, accepted: run.some_acceptances(seed), give_up }
+  with_tool(() => { _ = run.expect_like_model(cancels, choices) })
+}
+
+test "if the glossary answers for every cue, if only on a retry, --give-up changes nothing" (
+  generated: Run,
+  give_up: Few,
+) {
+  set_time_limit(120s)
+  run = generated.with_words(words => if words is :silent { :flaky } else { words })
+  with_tool(() => { _ = run.expect_like_model([], model.Choices { give_up }) })
 }
 
 // A generated file is often short. In these, most cues overlap several others, and miss several.

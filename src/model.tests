@@ -51,10 +51,20 @@ pub fn Track.file(self) -> Text {
   if @has_crlf { "\u{feff}" + file.replace("\n", "\r\n") } else { file }
 }
 
+// A cue is asked about unless that many in a row before it had no answer. They only end in the
+// file's order with --calls 1, so with more this is only right if none of them is silent.
+fn Track.is_asked(self, index: Int, give_up: Int?) -> Bool {
+  count = give_up else return true
+  outcomes = @samples[..index].map(sample => if sample.words is :silent { "-" } else { "+" })
+  not outcomes.join("").contains("-".repeat(count))
+}
+
 // The texts that the glossary is asked about, with repeats, if the language admits this many cues.
-pub fn Track.questions(self, admitted: Int) -> List<Text> {
+pub fn Track.questions(self, admitted: Int, give_up: Int?) -> List<Text> {
   var questions = List<Text>()
-  for sample in @samples[..admitted] {
+  for index, sample in @samples[..admitted] {
+    if not @is_asked(index, give_up) { continue }
+
     is_first = not questions.has(sample.words.seen)
     tries = match sample.words {
       :silent => 3
@@ -75,8 +85,12 @@ pub type Kind = overlap | brevity | speed | lazer | mail
 // A line of the editor's file. Only an overlap has `other`.
 pub data Acceptance { language: Text, kind: Kind, cue: Sample, other: Sample }
 
-// --offer, and the lines of the file for --accept if there is one.
-pub data Choices { is_offering: Bool = false, accepted: List<Acceptance>? = none }
+// --offer, the lines of the file for --accept if there is one, and --give-up.
+pub data Choices {
+  is_offering: Bool = false,
+  accepted: List<Acceptance>? = none,
+  give_up: Int? = none,
+}
 
 // The written words as an offer has them, worked out by hand.
 table quoted(words: Words) -> Str {
@@ -124,11 +138,17 @@ fn Finding.offer(self, language: Str, cue: Sample) -> Acceptance? {
 }
 
 // Every fault of a cue, with each of its overlaps, nearest first.
-fn Track.findings(self, index: Int, language: Str, shortest: Shortest) -> List<Finding> {
+fn Track.findings(
+  self,
+  index: Int,
+  language: Str,
+  shortest: Shortest,
+  is_asked: Bool,
+) -> List<Finding> {
   sample = @samples[index]
   timing_findings(sample, @samples[..index], shortest)
     + speed_findings(sample, @limit)
-    + wording_findings(sample.words, language)
+    + wording_findings(sample.words, language, is_asked)
 }
 
 // A line for every fault in the file that can be accepted.
@@ -136,7 +156,8 @@ pub fn Track.acceptable(self, language: Str, shortest: Shortest) -> List<Accepta
   var all = List<Acceptance>()
   for index, sample in @samples {
     all.append(
-      @findings(index, language, shortest).filter_map(found => found.offer(language, sample))
+      @findings(index, language, shortest, is_asked: true)
+        .filter_map(found => found.offer(language, sample))
     )
   }
 
@@ -154,7 +175,8 @@ pub fn Track.report(
   samples = @samples
   var report = List<Text>(), passed = 0, accepted = 0, failed = 0, unchecked = 0
   for index, sample in samples[..admitted] {
-    all = @findings(index, language, shortest)
+    is_asked = @is_asked(index, choices.give_up)
+    all = @findings(index, language, shortest, is_asked)
     var shown = List<Finding>()
     for finding in all {
       is_accepted = finding.offer(language, sample) is some(offer) and choices.accepts(offer)
@@ -163,7 +185,7 @@ pub fn Track.report(
     }
 
     found = shown.map(finding => finding.text).join("; ")
-    if sample.words is :silent {
+    if sample.words is :silent or not is_asked {
       unchecked += 1
       report.push("{language} {place(samples, index)} unchecked: {found}")
     } else if found != "" {
@@ -238,7 +260,11 @@ fn speed_findings(sample: Sample, limit: Limit) -> List<Finding> {
   [Finding { text, kind: :speed }]
 }
 
-fn wording_findings(words: Words, language: Str) -> List<Finding> {
+fn wording_findings(words: Words, language: Str, is_asked: Bool) -> List<Finding> {
+  if not is_asked {
+    return [Finding { text: "not asked, since the glossary wasn't answering" }]
+  }
+
   match words {
     :wrong | :slow => [Finding { text: `"lazer" should be "laser"`, kind: :lazer }]
     :japanese if language == "ja" => [Finding { text: `"メール" isn't approved`, kind: :mail }]
