@@ -141,6 +141,30 @@ def test_long_film():
     ])
 
 
+def test_give_up():
+    """With no --give-up, the stalled film would take days. The glossary doesn't know German."""
+    write_film("long.srt", 100_000)
+    write_film("short.srt", 50)
+
+    def given_up(language, reason):
+        """It makes one call at a time, so just the first two cues are asked about."""
+        for n in range(1, 100_001):
+            asked = f"no answer from the glossary ({reason})"
+            ending = asked if n <= 2 else "not asked, since the glossary wasn't answering"
+            yield f"{language} cue {n} at {time_text(n)} unchecked: {ending}"
+        yield f"{language} finished 100000 cues: 0 passed, 0 failed, 100000 unchecked"
+
+    options = ["--give-up", "2", "--calls", "1", "--attempts", "1"]
+    process = start(*options, "-l", "en", "17", "long.srt", path="/stall", timeout="2s")
+    expect_reports(process, 3, [*given_up("en", "the reply didn't finish in time")])
+
+    process = start(*options, "-l", "de", "17", "long.srt", "-l", "en", "17", "short.srt")
+    expect_reports(process, 3, [
+        *given_up("de", "status 404"),
+        "en finished 50 cues: 50 passed, 0 failed, 0 unchecked",
+    ])
+
+
 def test_demo_accepted():
     french = ["-l", "fr", "18.5", DEMO / "fr.srt"]
     offers = [
@@ -200,5 +224,6 @@ test_demo()
 test_stalled_reply()
 test_lost_call()
 test_long_film()
+test_give_up()
 test_demo_accepted()
 test_many_acceptances()
