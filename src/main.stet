@@ -133,6 +133,9 @@ fn run(options: Options) -> u8 {
     }
   }
 
+  // It gives up on the glossary only as --give-up says.
+  claim before pipeline.run(_, config) { config.give_up == options.give_up }
+
   // None starts until its calls are known to fit beside those of the others.
   claim before pipeline.run(track, config) {
     last check_calls(checked, calls, allowed) returned _

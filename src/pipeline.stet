@@ -162,6 +162,8 @@ shared port Asking = Breaker { has_given_up, record }
 
 // Several tasks share this stage, so cues can leave it out of order.
 fn check_wording(track: Track, config: Config) {
+  claim before Breaker.new(limit) { limit == config.give_up }
+
   // Each language has its own breaker, so that its failed calls can't change another's report.
   with Asking = Breaker.new(config.give_up) {
     // Each task makes one call at a time, and main has only made sure of open files for this many.
@@ -192,6 +194,25 @@ fn ask_glossary(language: Str, glossary: Glossary) {
 }
 
 fn ask_unless_given_up(glossary: Glossary, language: Str, text: Str) -> Answer {
+  // A cue is left unasked just when its language has given up, and then it causes no call.
+  claim (result is :not_asked) == (Asking.has_given_up returned true)
+  claim before Glossary.check(_, _, _) { last Asking.has_given_up returned false }
+
+  // Any other cue is asked about as usual, and counted once, by how its last attempt ended.
+  claim if result is not :not_asked {
+    last Glossary.check(_, asked_language, asked_text) returned answer
+      and asked_language == language
+      and asked_text == text
+      and result == answer
+  }
+
+  claim before Asking.record(was_answered) {
+    last Glossary.check(_, _, _) returned answer and was_answered == (answer is :answered(_))
+  }
+
+  claim Asking.record.calls.size == if result is :not_asked { 0 } else { 1 }
+  claim Glossary.check.calls.size == if result is :not_asked { 0 } else { 1 }
+
   if Asking.has_given_up() { return :not_asked }
 
   answer = glossary.check(language, text)
