@@ -5,8 +5,8 @@
 // A stage closes its output when its input ends, so the pipeline drains from the front. Languages
 // share no queue and no task, so one that's held up doesn't hold up another.
 //
-// Canceling a language only shuts its gate, which ends `admit` early. It cancels no task, so the
-// cues that are already in the pipeline get every check and every retry.
+// Canceling a language only shuts its gate, which ends `admit` early. It cancels no task, so it
+// takes no check and no retry from the cues that are already in the pipeline.
 import io
 import queue { Queue, Request, Response }
 import tasks
