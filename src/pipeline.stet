@@ -59,6 +59,8 @@ pub fn run(track: Track, config: Config) -> Tally {
   // The exit code is judged against all of the file's cues, and not just those that were admitted.
   claim if succeeds { result.cue_count == track.cues.size }
 
+  claim before Breaker.new(limit) { limit == config.give_up }
+
   (tally, admitted) = run_stages(track, config)
 
   // If another language's report couldn't be written, the stages ended without draining.
@@ -162,8 +164,6 @@ shared port Asking = Breaker { has_given_up, record }
 
 // Several tasks share this stage, so cues can leave it out of order.
 fn check_wording(track: Track, config: Config) {
-  claim before Breaker.new(limit) { limit == config.give_up }
-
   // Each language has its own breaker, so that its failed calls can't change another's report.
   with Asking = Breaker.new(config.give_up) {
     // Each task makes one call at a time, and main has only made sure of open files for this many.
