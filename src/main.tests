@@ -1265,6 +1265,21 @@ test "whichever languages give up, and whenever, every report matches the model"
   with_tool(() => { _ = run.expect_like_model(cancels, choices) })
 }
 
+// A generated file is often too short for an answer to come between two cues that have none.
+test "every order of answered and unanswered cues matches the model" {
+  set_time_limit(120s)
+  samples = List.filled_by(6, at => model.Sample {
+    start: 2 * at,
+    length: 2,
+    words: if at == 5 { :short } else { each(model.Words.silent, :wrong) },
+  })
+
+  track = model.Track { samples, limit: :forty, has_crlf: false }
+  run = Run { tracks: [track], shortest: 2, queue_size: 1, calls: 1 }
+  choices = model.Choices { give_up: each(1..4) }
+  with_tool(() => { _ = run.expect_like_model([], choices) })
+}
+
 test "if the glossary answers for every cue, if only on a retry, --give-up changes nothing" (
   generated: Run,
   give_up: Few,
