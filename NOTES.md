@@ -38,6 +38,7 @@
 - Until a language gives up on it, the glossary is asked about every cue, even one that has already failed another check.
 - With `--give-up N`, a language stops asking for the rest of the run once N of its cues in a row have had no answer, for any reason. A cue counts once, when its last attempt ends, so the order isn't always the file's. Any answer starts the count again, even on a retry or with unapproved terms.
 - Cues that are being asked about when a language gives up keep all their attempts, and an answer to one doesn't restart the asking. A cue that's only waiting in a queue isn't asked about, even in a canceled pipeline.
+- Like `--attempts`, a `--give-up` that's too large for a 64-bit integer is refused as out of range.
 - The wait before a retry starts at up to 200 ms and doubles. Retry-After is obeyed, but no wait is over 30 s.
 - `starts before cue N`, `ends before it starts`, `no time to read it` and `has no text` are never offered, and no line of an `--accept` file hides them.
 - An accepted overlap counts the later cue as accepted. The earlier one has no fault, and passes.
