@@ -92,21 +92,31 @@ The service responds with status 200 and the terms that aren't approved. `approv
 A timeout, which covers the whole reply, a broken connection, an unreadable reply and the statuses 408, 429 and 5xx are retried. Any other status, such as a 404 for an unknown language, leaves the cue unchecked at once. If a reused connection closes before any reply, the call is sent once more within the same attempt, so the service may get a question up to twice `--attempts` times.
 
 ## What's proved, and what's tested
-These are proved. Each ends with where its proof stops. Timing, Speed and Wording are about what the checks find, before any accepted fault is hidden.
-- **Files.** Each paragraph of a file becomes one cue, in order, with the times on its second line and all of its other text. A file is refused just when it has no paragraphs, one doesn't begin with a number and times, or a line of text looks like times. A pipeline gets all of a file's cues. Splitting the file into lines, reading the times and settings, putting a cue's text together with and without its tags and deciding what looks like times are only tested, the last with each one-character slip of several kinds. Times that are mangled enough, with no blank line before them, are still read as text.
-- **Timing.** A cue is blamed for its start just when that's earlier than the start of the cue just before it, and that cue is named. So until one is blamed, all of the starts are in order. A cue is blamed for an overlap just when it shares a moment on screen with an earlier one, and the nearest such cue is named. It's too brief just when it's shorter than the minimum.
-- **Speed.** A cue passes just when it has characters to read, and a viewer who reads at the limit can finish them in its time on screen. It's blamed for having no text just when it has none. A reported speed is the lowest limit that would pass it. Counting its characters is only tested.
-- **Wording.** Every call about a cue posts that cue's text and language, and a cue that's asked about has at least one attempt and at most `--attempts`. An answer is the list of terms in a whole, well-formed reply with status 200 to one of those calls, and such a cue is only left without one if no such reply came. The timeouts, the waits, the resend within an attempt and which failures are retried are only tested.
-- **Giving up.** A count gives up just when N cues in a row have had no answer, and then for good. So it never does without `--give-up`, or while every cue is answered. A cue goes unasked just when the count has given up by its turn, and then causes no call. Any other cue is asked about as usual, and counted once, by how its last attempt ended. That each language has one count of its own, which its calls share, and that an unasked cue causes no wait, are only tested.
-- **Verdicts.** A cue passes just when all three checks passed it, and is unchecked just when the glossary didn't answer or wasn't asked. One that failed or is unchecked gets a single line, which lists each of its faults that isn't hidden and no others, and the glossary's words can't add a line. The words for each fault, and the summary, are only tested.
-- **Accepting.** A fault is hidden just when it's of a kind that can be accepted, and a line that was read from the `--accept` file has that language, that fault and that cue's times and text. The overlap that's left is the nearest one whose pair no line has, in either order. Hiding never makes a cue pass or a good one fail, and a cue that the glossary didn't answer for, or wasn't asked about, stays unchecked. The lines that are found stale are just those that name a cue which isn't in the file. Reading the file's lines, and printing the stale ones, are only tested.
-- **Offers.** A cue's offers are for just those of the faults on its line that can be accepted, with its own times and text, and they're written together with that line. Their order, their spelling and that an offered line reads back as the same acceptance are only tested, the last with every Unicode character.
-- **Exit code.** Given each language's counts, it's 3 just when a cue is unchecked or was left out, and otherwise 1 if any failed and 0 if none did. That `main` returns this for all of the languages, and the codes 2 and 4, are only tested.
-- **Order.** The collator lets cues out in order, and skips, repeats and loses none that it was given. Each is printed and counted in that order.
-- **Admission.** Each language has a gate of its own, which never has more cues outstanding than its capacity, and admits none once it's canceled. A wait at the gate succeeds just when the gate has admitted the cue. Admitting, reporting or canceling in one language leaves the other gates as they were. Reading a `cancel`, working out the capacity, and that a wait neither hangs nor gives up early are only tested.
-- **Open files.** No pipeline starts unless all of the languages' calls, counted as above, fit in the room that was found for them. The search for the largest `--calls` finds one that fits, if any does, and misses no larger one up to yours. Working out the room from the system's limit, that the margin is enough, that a language makes no more calls than were counted, and the refusal and its message are only tested.
-- **Stages.** Cues enter in the file's order, each after a wait at its own language's gate has succeeded. Each check passes on every cue that it takes, unless its next queue refuses it, and adds only its own finding on that cue, with that language's settings. The proofs don't follow a cue through a queue, from one task to the next.
+Each rule below is proved, apart from what it calls only tested. They all share one gap: **each step is proved by itself, and no proof follows a cue through the queues from its file to the report.** That's only tested, though every run also checks that each cue that entered a pipeline is reported exactly once, and that no language has more verdicts than cues. It panics if not.
 
-These are checked on every run, which panics if one is false: every admitted cue is reported exactly once, and no language has more verdicts than cues.
+Timing, Speed and Wording are about what the checks find, before any accepted fault is hidden.
+- **Files.** Each paragraph of a file becomes one cue, in order, and the language's pipeline is given all of them. A file is malformed just when it has no paragraphs, one doesn't begin with a number and times, or a line of text looks like times.
+  - Only tested: splitting the file into lines, reading the times and settings, putting a cue's text together, removing its tags and deciding what looks like times. A cue with badly mangled times and no blank line before it is still read as text of the cue before.
+- **Timing.** A cue is blamed for its start just when it starts before the cue just before it, which is named. So until one is blamed, all of the starts are in order. It's blamed for an overlap just when it shares a moment on screen with an earlier cue, and the nearest of those is named. It's too brief just when it's shorter than the minimum.
+- **Speed.** A cue passes just when it has characters, and a viewer who reads at the limit can finish them while it's on screen. It's blamed for having no text just when it has no characters. A reported speed is the lowest limit that would pass it.
+  - Only tested: what counts as a character. Control characters do, so a cue that shows nothing can still pass (see REVIEWS.md).
+- **Wording.** Every call about a cue sends that cue's text and language. A cue that's asked about gets from one to `--attempts` attempts. Its answer is never made up or thrown away: it has one just when a call got a whole, well-formed reply with status 200, and its terms are that reply's.
+  - Only tested: that a failed call is retried and which ones are, the timeouts, the waits and the resend within an attempt.
+- **Giving up.** subcheck gives up just when it has counted N cues in a row with no answer, and then for good. So it never does without `--give-up`, or while every cue is answered. A cue whose turn comes after that causes no call. Any other cue is asked about as usual, and counted once, by how its last attempt ended.
+  - Only tested: that each language has one count of its own, which all of its calls share, and that an unasked cue causes no wait.
+- **Verdicts.** A cue passes just when all three checks passed it. It's unchecked just when the glossary didn't answer or wasn't asked. One that failed or is unchecked gets a single line, which lists its faults that aren't accepted and no others. The glossary's words can't add a line.
+  - Only tested: the cue's number and time on its line, the words for each fault, and the summary.
+- **Accepting.** A fault is hidden just when its kind can be accepted, and a line of the `--accept` file has that language, that fault and that cue's times and text. The overlap that's reported is the nearest one whose pair isn't accepted, in either order. Accepting never makes a cue count as passed, never fails a good one, and leaves an unchecked one unchecked. A line is stale just when it names a cue that isn't in the language's file.
+  - Only tested: reading the `--accept` file's lines, and printing which are stale.
+- **Offers.** The faults that are picked for a cue's offers are just those on its line that can be accepted, each with the cue's own times and text.
+  - Only tested: that each is then printed after the cue's line, their order and spelling, and that an offered line accepts its fault when you give it back.
+- **Exit code.** The code that's worked out from the languages' counts is 3 just when a cue is unchecked or was left out. Otherwise it's 1 if any failed, and 0 if none did.
+  - Only tested: that the program exits with that code, from all of the languages, and the codes 2 and 4.
+- **Order.** However the glossary's answers arrive, a language's cues are reported and counted in the file's order, with none skipped or repeated. That the report reaches the last one is checked on every run.
+- **Canceling and room.** Cues enter a pipeline in the file's order, only while it has room, and never once its language is canceled. Canceling one language, or filling its pipeline, neither cancels another nor takes its room.
+  - Only tested: reading a `cancel`, working out the room from `--queue-size` and `--calls`, and that a cue that's waiting does enter once there's room.
+- **Open files.** No check starts unless all of the languages' calls, counted as above, fit in the number that subcheck worked out from the system's limit. The `--calls` that it finds in place of yours is the largest that fits, if any does.
+  - Only tested: working out that number, that its margin is enough, that a language makes no more calls than were counted, and the refusal and its message.
+- **Between the checks.** Each check hands every cue that it takes to the next queue, and adds only its own finding on that cue, made with that language's settings.
 
 The rest is only tested: the options, that each language gets its own file and limit, and the tasks and queues that join the stages. That includes that a canceled language drains, that languages don't hold each other up and that the run ends. The tests run the whole program against a fake glossary that stalls, fails and answers out of order. They compare generated runs with a plain model, with up to three languages, each with its own limit, text in several scripts and lines, cancels of any of them, offers, acceptances that match or just miss, and `--give-up`. The model only follows giving up with `--calls 1`, and examples cover several calls at once. The scripts in test/, which need Python 3 and `openssl`, run the built program over real connections. One stalls all but one language under real limits on open files, by http and https, though only to a host with one address.
