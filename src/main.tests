@@ -262,6 +262,65 @@ test "tags, spaces and invisible marks aren't text, but a lone note is" {
   })
 }
 
+test "control characters and the blank braille cell aren't text, but other braille is" {
+  with_tool(() => {
+    file = srt_file([
+      (1000, 3000, "\u{1a}"),
+      (4000, 6000, "\u{7f} \u{9d}"),
+      (7000, 9000, "<i>\u{2800}</i>\n\u{2800}\u{2800}"),
+      (10_000, 12_000, "\u{2813}"),
+      (13_000, 15_000, "\u{2800}\nHi"),
+    ])
+    expect_unchecked(file, [
+      ("00:00:01,000", "has no text"),
+      ("00:00:04,000", "has no text"),
+      ("00:00:07,000", "has no text"),
+      ("00:00:10,000", ""),
+      ("00:00:13,000", ""),
+    ])
+  })
+}
+
+test "DOS's end-of-file mark doesn't make the last cue too fast" {
+  with_tool(() => {
+    write_file("en.srt", "1\r\n00:00:01,000 --> 00:00:02,000\r\nWhere is the car?\r\n\u{1a}")
+    expect subcheck("-l en 17 en.srt")
+      == CommandResult { stdout: "en finished 1 cue: 1 passed, 0 failed, 0 unchecked\n" }
+  })
+}
+
+test "a control character takes no time to read, and a blank braille cell counts as a space" {
+  with_tool(() => {
+    file = srt_file([
+      (1000, 2000, "Where is\u{7} the car?"),
+      (3000, 4000, "\u{2800}\u{2800}Where is the car?\u{2800}"),
+      (5000, 6000, "\u{1f} Where is the car? \u{9d}"),
+      (7000, 8000, "Where\u{2800}is\tthe car?!"),
+      (9000, 10_000, "Where is the car?!\u{1a}"),
+    ])
+    expect_unchecked(file, [
+      ("00:00:01,000", ""),
+      ("00:00:03,000", ""),
+      ("00:00:05,000", ""),
+      ("00:00:07,000", "too fast at 18.0 characters a second (limit 17.0)"),
+      ("00:00:09,000", "too fast at 18.0 characters a second (limit 17.0)"),
+    ])
+  })
+}
+
+test "what can't be seen is still sent to the glossary, and quoted in an offer" {
+  with_tool(() => {
+    write_file("en.srt", srt_file([(1000, 1400, "Run!\u{1a}"), (2000, 2400, "\u{2800}Go!\u{1a}")]))
+    write_file("ok.txt", `accept en brevity 00:00:01,000 --> 00:00:01,400 "Run!\u001a"`)
+    expect subcheck("--accept ok.txt --offer -l en 17 en.srt").stdout == lines([
+      "en cue 2 at 00:00:02,000 failed: too brief to see at 400 ms",
+      "accept en brevity 00:00:02,000 --> 00:00:02,400 \"\u{2800}Go!\\u001a\"",
+      "en finished 2 cues: 0 passed, 1 accepted, 1 failed, 0 unchecked",
+    ])
+    expect questions_about("en") == ["Run!\u{1a}", "\u{2800}Go!\u{1a}"]
+  })
+}
+
 test "a cue with no text has its timing faults too, and isn't too fast" {
   with_tool(() => {
     expect_unchecked(srt_file([(9000, 1000, "Hi"), (5000, 4000, ""), (6000, 8000, "Bye")]), [
