@@ -21,6 +21,10 @@ table Filler     | text: Str  | is_space: Bool {
   space          | " "        | true
   no_break_space | "\u{a0}"   | true
   wide_space     | "\u{3000}" | true
+  tab            | "\t"       | true
+  blank_braille  | "\u{2800}" | true
+  end_of_file    | "\u{1a}"   | false
+  high_control   | "\u{9d}"   | false
   direction_mark | "\u{200f}" | false
   embedding      | "\u{202b}" | false
   zero_width     | "\u{200b}" | false
@@ -54,6 +58,34 @@ test "the count is a cue's glyphs, and the spaces between those on one line" (li
   }
 
   expect character_count(text) == seen
+}
+
+type Look = seen | gap | nothing | new_line
+
+// How a character looks on screen, going by Unicode's categories and README.md.
+fn look(c: Char) -> Look {
+  if LineBreak.all.any(ending => ending.text == "{c}") { return :new_line }
+  if c is '\t' | '\u{2800}' { return :gap }
+
+  match unicode.category(c) {
+    :space_separator => :gap
+    :control => :nothing
+    else => if unicode.is_default_ignorable(c) { :nothing } else { :seen }
+  }
+}
+
+test "of all characters, just those that can be seen are text, and no other adds to a line's ends" {
+  set_time_limit(120s)
+  for code in 0..=0x10ffff {
+    c = Char.of(u32(code)) else continue
+    if look(c) is :seen {
+      expect (c, character_count("{c}")) == (c, 1)
+    } else {
+      expect (c, character_count("{c} {c}")) == (c, 0)
+      expect (c, character_count("{c} Go {c}")) == (c, 2)
+      expect (c, character_count("G{c}o")) == (c, if look(c) is :gap { 3 } else { 2 })
+    }
+  }
 }
 
 test compare {
