@@ -5,13 +5,13 @@
 
 ## Rules that must always hold
 1. A cue passes only if timing, reading speed and the glossary all passed it. One that the glossary never answered for is marked unchecked.
-2. No overlap, no cue too brief to see and no cue too fast to read gets through unless I accepted it, and a good cue isn't blamed for one.
+2. No overlap, no cue too brief to see and no cue too fast to read gets through unless I accepted it, and a good cue isn't blamed for one. Nothing unseen makes a good cue too fast.
 3. A language's findings come out in cue order, and every cue that entered the pipeline is accounted for exactly once. Unless I cancel it, that's every cue in its file.
 4. Once I cancel a language, none of its cues enters the pipeline. Those already in it are finished, and I'm told where it stopped.
 5. Canceling one language, or its glossary calls going wrong, changes nothing in another's report. A run whose stalled calls could use up the open files is refused before any call.
 6. However slow the glossary is, only a limited number of cues are in the pipeline, and the run ends.
 7. The run reports success only if every cue of every language passed or was accepted.
-8. A cue never passes if it has no text, or starts before the cue just before it, and no other cue is blamed for either.
+8. A cue never passes if it has nothing to see, or starts before the cue just before it, and no other cue is blamed for either.
 9. A fault is hidden only if I accepted that very fault, in that language, for the cue or pair as it now stands. A cue with a hidden fault never counts as passed.
 10. Every offered line, given back unchanged, accepts its fault, whatever the text holds.
 11. A cue that the glossary never answered for is never accepted.
@@ -31,7 +31,8 @@
 - Of two overlapping cues, the later in the file fails and names the other. A cue may start at the very millisecond when another ends. If it overlaps several, the finding names the nearest one before it in the file whose overlap isn't accepted. Only that one is offered, so accepting it may bring up the next.
 - By default a cue is too brief if it's shown for less than 833 ms, which is 20 frames of film.
 - A cue that ends when or before it starts is a timing fault and not a malformed file. It overlaps nothing, and any text in it is also too fast to read.
-- A character is what a viewer sees as one. Spaces and punctuation count. Line breaks, spaces at the ends of a line, invisible marks and the tags `<b>`, `<i>`, `<s>`, `<u>`, `<font>` and `{\…}` don't.
+- A character is what a viewer sees as one. Spaces, tabs and punctuation count. Line breaks, spaces at the ends of a line, other control characters, invisible marks and the tags `<b>`, `<i>`, `<s>`, `<u>`, `<font>` and `{\…}` don't.
+- Control characters and U+2800 are only left out of the count. The glossary is sent them, an offer quotes them, and a line of them isn't a blank line between cues.
 - A tag's name may be followed by attributes such as `color=red`, but not by plain words. So `<I think so>` is text, as is anything else in brackets.
 - A cue with no characters fails with `has no text`, after its timing faults and before the glossary's. A lone `♪` is text. The file isn't refused, and the cue can still overlap or be too brief.
 - A limit may have one decimal place. A cue that's exactly at it passes, and a reported speed is rounded up.

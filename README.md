@@ -2,7 +2,7 @@
 Checks a film's subtitles in several languages at once. Each language is a SubRip (.srt) file in UTF-8, and its cues pass through three concurrent checks, joined by queues of limited size:
 
 - **Timing** catches a cue that starts before the one just before it in the file, overlaps an earlier one, or is too brief to see. Of two that are out of order, the later in the file fails and names the other, though either may have the wrong time. A wrong time that leaves the starts in order, such as a later hour on the last cue, isn't caught this way.
-- **Reading speed** compares characters per second with your limit for that language, and catches a cue that has no text, or only tags, spaces and invisible marks.
+- **Reading speed** compares characters per second with your limit for that language, and catches a cue that has no text, or only tags, spaces, control characters and invisible marks. The blank braille cell, U+2800, counts as a space.
 - **Approved wording** asks a glossary service over HTTP. Slow or failed calls are retried, and a cue that never gets an answer is marked unchecked.
 
 ## Running it
@@ -99,7 +99,7 @@ Timing, Speed and Wording are about what the checks find, before any accepted fa
   - Only tested: splitting the file into lines, reading the times and settings, putting a cue's text together, removing its tags and deciding what looks like times. A cue with badly mangled times and no blank line before it is still read as text of the cue before.
 - **Timing.** A cue is blamed for its start just when it starts before the cue just before it, which is named. So until one is blamed, all of the starts are in order. It's blamed for an overlap just when it shares a moment on screen with an earlier cue, and the nearest of those is named. It's too brief just when it's shorter than the minimum.
 - **Speed.** A cue passes just when it has characters, and a viewer who reads at the limit can finish them while it's on screen. It's blamed for having no text just when it has no characters. A reported speed is the lowest limit that would pass it.
-  - Only tested: what counts as a character. Control characters do, so a cue that shows nothing can still pass (see REVIEWS.md).
+  - Only tested: what counts as a character. Every Unicode character is tried.
 - **Wording.** Every call about a cue sends that cue's text and language. A cue that's asked about gets from one to `--attempts` attempts. Its answer is never made up or thrown away: it has one just when a call got a whole, well-formed reply with status 200, and its terms are that reply's.
   - Only tested: that a failed call is retried and which ones are, the timeouts, the waits and the resend within an attempt.
 - **Giving up.** subcheck gives up just when it has counted N cues in a row with no answer, and then for good. So it never does without `--give-up`, or while every cue is answered. A cue whose turn comes after that causes no call. Any other cue is asked about as usual, and counted once, by how its last attempt ended.

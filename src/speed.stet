@@ -36,19 +36,26 @@ pub fn check(cue: Cue, limit: Limit) -> Fault? {
 }
 
 // Counts what a viewer sees as characters, including the spaces within a line. So a letter with its
-// accents is one, and invisible marks, such as those that set the text's direction, are none.
+// accents is one. Control characters and invisible marks, such as those that set the text's
+// direction, are none.
 fn character_count(text: Str) -> Size {
   unicode.split_where(text, is_line_break).sum(line => {
-    shown = unicode.trim_where(line, c => c.is_space() or unicode.is_default_ignorable(c))
+    shown = unicode.trim_where(line, c => is_blank(c) or is_invisible(c))
     unicode.graphemes(shown).filter(grapheme => is_visible(grapheme)).size
   })
 }
 
 fn is_line_break(c: Char) -> Bool { c is '\n'..='\r' | '\u{85}' | '\u{2028}' | '\u{2029}' }
 
-fn is_visible(grapheme: Str) -> Bool {
-  grapheme.char_list().any(c => not unicode.is_default_ignorable(c))
+// U+2800 is the braille cell with no dots.
+fn is_blank(c: Char) -> Bool { c.is_space() or c == '\u{2800}' }
+
+// Tabs and line breaks are control characters too, but they leave a gap.
+fn is_invisible(c: Char) -> Bool {
+  unicode.is_default_ignorable(c) or (unicode.category(c) is :control and not is_blank(c))
 }
+
+fn is_visible(grapheme: Str) -> Bool { grapheme.char_list().any(c => not is_invisible(c)) }
 
 fn compare(characters: Size, length_ms: Int, limit: Limit) -> Fault? {
   // A cue passes just when there's text to read, and a viewer who reads at the limit finishes it.
