@@ -54,6 +54,16 @@ test "a file that can't be read is refused" {
   })
 }
 
+test "a file whose end a crash turned into zero bytes is refused, with their line" {
+  with_tool(() => {
+    file = "1\n00:00:01,000 --> 00:00:03,000\nHi\n\n2\n00:00:04,000 --> 00:00:09,000\nWhere is"
+    write_file("en.srt", file + "\u{0}".repeat(20))
+    expect subcheck("-l en 17 en.srt")
+      == refusal("en.srt:7: a zero byte, which a crash may have left in place of lost cues")
+    expect Peers.asked.is_empty()
+  })
+}
+
 test "a cue that's hidden by two typing mistakes stops the run, and isn't passed as text" {
   with_tool(() => {
     write_file(
