@@ -64,6 +64,26 @@ test "a file whose end a crash turned into zero bytes is refused, with their lin
   })
 }
 
+test "wherever zero bytes begin, even inside a character, the refusal names that line" {
+  with_tool(() => {
+    var file = copy "\u{feff}{well_timed(["Où ?\r\nメール", "Go"])}".bytes
+    start = each(0..file.size)
+    line = file[..start].count(byte => byte == '\n') + 1
+    for at in start..each(start + 1, file.size) { file[at] = 0 }
+
+    write_file("ja.srt", file)
+    expect subcheck("-l ja 17 ja.srt")
+      == refusal("ja.srt:{line}: a zero byte, which a crash may have left in place of lost cues")
+  })
+}
+
+test "a file in UTF-16 is refused for that, and not for its zero bytes" {
+  with_tool(() => {
+    write_file("en.srt", concat([[0xff, 0xfe], "1\u{0}\n\u{0}"]))
+    expect subcheck("-l en 17 en.srt") == refusal("en.srt: it isn't UTF-8 text")
+  })
+}
+
 test "a cue that's hidden by two typing mistakes stops the run, and isn't passed as text" {
   with_tool(() => {
     write_file(

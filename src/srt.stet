@@ -28,7 +28,7 @@ const time_separators = ascii_set(":,.")
 const short_arrows: List<Text> = ["->", "- >", "=>", "–>", "—>", "→"]
 
 pub fn parse(file: Str) -> List<Cue> {
-  claim succeeds == is_well_formed(trimmed_lines(file))
+  claim succeeds == (not file.has(0) and is_well_formed(trimmed_lines(file)))
   claim if succeeds { are_cues_of(result, trimmed_lines(file)) }
 
   parse_lines(trimmed_lines(file))
