@@ -22,6 +22,7 @@
 - A cue with faults and no answer from the glossary is unchecked, and its faults that aren't accepted are listed all the same.
 - A cue's number in the report is its position in the file, whatever number the file gives it.
 - Every file is read before any check starts. One that's missing, malformed, not UTF-8 or without cues stops the whole run, and so does a language that's given twice.
+- A zero byte makes a subtitle file malformed. The refusal names the first one's line, ahead of any other mistake, even if the zeros cut a character in two. A file that stops being UTF-8 before that, such as one in UTF-16 with its byte order mark, is refused as not UTF-8.
 - A mistake in a file or an option is reported ahead of a `--calls` that's too high. If the system gives no limit on open files, no run is refused for it, and if it doesn't list them in /proc, inherited ones aren't counted.
 - The margin of open files allows a call two addresses, though it tries up to four while a host is slow to accept. So a run that's near its limit could still use up its files on a host with more.
 - A line of text that looks like a cue's times, even mistyped ones, makes the file malformed, since a blank line is probably missing. A well-formed time or `-->` looks like that if there's any other sign with it. So do three lesser signs: a bare number on the line before, another arrow such as `->` or a `-` at the end, or a time such as 0:00:02.

@@ -95,8 +95,8 @@ A timeout, which covers the whole reply, a broken connection, an unreadable repl
 Each rule below is proved, apart from what it calls only tested. They all share one gap: **each step is proved by itself, and no proof follows a cue through the queues from its file to the report.** That's only tested, though every run also checks that each cue that entered a pipeline is reported exactly once, and that no language has more verdicts than cues. It panics if not.
 
 Timing, Speed and Wording are about what the checks find, before any accepted fault is hidden.
-- **Files.** Each paragraph of a file becomes one cue, in order, and the language's pipeline is given all of them. A file is malformed just when it has no paragraphs, one doesn't begin with a number and times, or a line of text looks like times.
-  - Only tested: splitting the file into lines, reading the times and settings, putting a cue's text together, removing its tags and deciding what looks like times. A cue with badly mangled times and no blank line before it is still read as text of the cue before.
+- **Files.** Each paragraph of a file becomes one cue, in order, and the language's pipeline is given all of them. A file is malformed just when it has a zero byte or no paragraphs, a paragraph doesn't begin with a number and times, or a line of text looks like times.
+  - Only tested: the line that a refusal names, splitting the file into lines, reading the times and settings, putting a cue's text together, removing its tags and deciding what looks like times. A cue with badly mangled times and no blank line before it is still read as text of the cue before.
 - **Timing.** A cue is blamed for its start just when it starts before the cue just before it, which is named. So until one is blamed, all of the starts are in order. It's blamed for an overlap just when it shares a moment on screen with an earlier cue, and the nearest of those is named. It's too brief just when it's shorter than the minimum.
 - **Speed.** A cue passes just when it has characters, and a viewer who reads at the limit can finish them while it's on screen. It's blamed for having no text just when it has no characters. A reported speed is the lowest limit that would pass it.
   - Only tested: what counts as a character. Every Unicode character is tried.

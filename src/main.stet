@@ -52,14 +52,15 @@ type Failure = bad_input(Text) | lost_output(Text)
 fn read_cues(file: cli.File) -> List<Cue> {
   // The cues are all of those in the whole of this file.
   claim if succeeds {
-    last io.read_text(path, _) returned text
+    last io.read(path, _) returned bytes
       and path == file.path()
       and last srt.parse(parsed) returned cues
-      and parsed == text
+      and bytes.utf8() == parsed
       and result == cues
   }
 
-  text = io.read_text(file.path()) catch e { fail Failure.bad_input(e.unquoted()) }
+  bytes = io.read(file.path()) catch e { fail Failure.bad_input(e.unquoted()) }
+  text = srt.decode(bytes) else fail Failure.bad_input(io.error(file.path(), :not_utf8).unquoted())
   srt.parse(text) catch e {
     fail Failure.bad_input("{file.text()}:{e.line_number}: {e.problem.message}")
   }

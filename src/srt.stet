@@ -8,6 +8,7 @@ pub table Problem | message: Str {
   no_number       | "expected a cue's number"
   no_times        | "expected times such as 00:01:02,500 --> 00:01:04,000"
   no_blank_line   | "expected a blank line before this cue"
+  zero_byte       | "a zero byte, which a crash may have left in place of lost cues"
 }
 
 pub data Invalid { line_number: Int, problem: Problem }
@@ -27,9 +28,25 @@ const setting_keywords: List<Text> = [
 const time_separators = ascii_set(":,.")
 const short_arrows: List<Text> = ["->", "- >", "=>", "–>", "—>", "→"]
 
+// Returns none if the file isn't UTF-8. But zero bytes may have cut a character in two, and then
+// they're what's wrong, so the text ends with the first of them for `parse` to refuse.
+pub fn decode(file: [u8]) -> Text? {
+  claim if file.utf8() is some(whole) { result == whole }
+  claim if result is some(text) { file.utf8() is not none or text.has(0) }
+
+  if file.utf8() is some(whole) { return whole }
+
+  (start, some(_)) = file.cut(0) else return none
+  "{try start.trim_partial_char().utf8()}\u{0}"
+}
+
 pub fn parse(file: Str) -> List<Cue> {
   claim succeeds == (not file.has(0) and is_well_formed(trimmed_lines(file)))
   claim if succeeds { are_cues_of(result, trimmed_lines(file)) }
+
+  if file.find(0) is some(at) {
+    fail Invalid { line_number: file[..at].count("\n") + 1, problem: :zero_byte }
+  }
 
   parse_lines(trimmed_lines(file))
 }
