@@ -13,6 +13,9 @@ import time
 from http.server import BaseHTTPRequestHandler, ThreadingHTTPServer
 from pathlib import Path
 
+sys.dont_write_bytecode = True
+from support import trust_new_certificate, write_film
+
 # These are opened first, so that their numbers are below the program's limit.
 SPARE_FILES = [os.open(os.devnull, os.O_RDONLY) for _ in range(150)]
 
@@ -55,21 +58,6 @@ class Glossary(ThreadingHTTPServer):
     def __exit__(self, *_):
         self.shutdown()
         self.server_close()
-
-
-def trust_new_certificate():
-    command = """openssl req -x509 -newkey rsa:2048 -nodes -keyout key.pem -out cert.pem -subj /CN=test
-        -addext subjectAltName=IP:127.0.0.1 -addext basicConstraints=critical,CA:FALSE"""
-    subprocess.run(command.split(), check=True, capture_output=True)
-    os.environ["SSL_CERT_FILE"] = os.path.abspath("cert.pem")
-
-
-def write_film(cue_count):
-    def time_text(seconds):
-        return f"00:{seconds // 60:02}:{seconds % 60:02},000"
-
-    cues = (f"{n}\n{time_text(n)} --> {time_text(n + 1)}\nOui.\n" for n in range(1, cue_count + 1))
-    Path("film.srt").write_text("\n".join(cues))
 
 
 def run(calls, languages, cues, limit, scheme="http", soft_limit=None, inherited=0):
