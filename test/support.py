@@ -1,6 +1,12 @@
 """What the scripts that run their own glossary share."""
+import contextlib
+import json
 import os
+import ssl
 import subprocess
+import threading
+import time
+from http.server import BaseHTTPRequestHandler, ThreadingHTTPServer
 from pathlib import Path
 
 
@@ -17,3 +23,60 @@ def write_film(cue_count):
 
     cues = (f"{n}\n{time_text(n)} --> {time_text(n + 1)}\nOui.\n" for n in range(1, cue_count + 1))
     Path("film.srt").write_text("\n".join(cues))
+
+
+class Handler(BaseHTTPRequestHandler):
+    protocol_version = "HTTP/1.1"
+    disable_nagle_algorithm = True
+
+    def handle(self):
+        with contextlib.suppress(OSError):
+            super().handle()
+
+    def do_POST(self):
+        question = json.loads(self.rfile.read(int(self.headers["content-length"])))
+        self.server.asked.append(question["language"])
+        self.server.respond(self, question["language"])
+
+    def reply(self, status):
+        self.wfile.write(b'HTTP/1.1 %d \r\ncontent-length: 17\r\n\r\n{"unapproved":[]}' % status)
+
+    def hang_up(self, last_words=b""):
+        """Over https, this doesn't end TLS first."""
+        self.wfile.write(last_words)
+        self.close_connection = True
+
+    def stall(self):
+        self.close_connection = True
+        self.rfile.read(1)
+
+
+class Glossary(ThreadingHTTPServer):
+    """Calls `respond(call, language)` for each question, and pauses before each new connection."""
+
+    request_queue_size = 128
+
+    def __init__(self, scheme, respond, pause=0):
+        super().__init__(("127.0.0.1", 0), Handler)
+        self.respond, self.pause, self.asked = respond, pause, []
+        self.url = f"{scheme}://127.0.0.1:{self.server_port}"
+        if scheme == "https":
+            tls = ssl.SSLContext(ssl.PROTOCOL_TLS_SERVER)
+            tls.load_cert_chain("cert.pem", "key.pem")
+            self.socket = tls.wrap_socket(self.socket, server_side=True, do_handshake_on_connect=False)
+
+        threading.Thread(target=self.serve_forever, args=[0.05], daemon=True).start()
+
+    def get_request(self):
+        time.sleep(self.pause)
+        return super().get_request()
+
+    def __exit__(self, *_):
+        self.shutdown()
+        self.server_close()
+
+    def check(self, languages, *options):
+        """Starts the built program, $PROGRAM, with film.srt as each language's file."""
+        tracks = [word for language in languages for word in ("-l", language, "17", "film.srt")]
+        command = [os.environ["PROGRAM"], "--glossary", self.url, *options, *tracks]
+        return subprocess.Popen(command, stdin=subprocess.DEVNULL, stdout=subprocess.PIPE, text=True)

@@ -1,0 +1,27 @@
+#!/usr/bin/env python3
+"""Runs French last of 30 languages, against an https glossary that takes a connection every 20 ms."""
+import sys
+
+sys.dont_write_bytecode = True
+from support import Glossary, trust_new_certificate, write_film
+
+OTHERS = [f"x{n}" for n in range(29)]
+
+
+def expect_french_to_pass(cues, go_wrong, *options):
+    """It doesn't wait for the other languages, which take minutes. slow/crowding.py does."""
+    def respond(call, language):
+        call.reply(200) if language == "fr" else go_wrong(call)
+
+    write_film(cues)
+    with Glossary("https", respond, pause=0.02) as glossary:
+        with glossary.check([*OTHERS, "fr"], *options) as process:
+            line = next((line for line in process.stdout if line.startswith("fr ")), None)
+            process.kill()
+
+    assert line == f"fr finished {cues} cues: {cues} passed, 0 failed, 0 unchecked\n", line
+
+
+trust_new_certificate()
+expect_french_to_pass(300, lambda call: call.reply(404))
+expect_french_to_pass(30, lambda call: call.reply(503))
