@@ -1156,6 +1156,15 @@ test "when the glossary hangs, a film waits for just two rounds of cues" {
   })
 }
 
+test "when the glossary hangs, 30 languages give up as quickly as one" {
+  with_tool(() => {
+    write_file("a.srt", every_three_seconds(List.filled(20, "silent")))
+    tracks = List.filled_by(30, index => "-l x{index} 17 a.srt").join(" ")
+    expect start_subcheck("--give-up 3 {tracks}").wait_for_exit(14s) == 3
+    expect Peers.asked.size == 30 * 6 * 3
+  })
+}
+
 test "a canceled language that gives up still reports the cues in its pipeline, and no others" {
   with_tool(() => {
     write_file("en.srt", well_timed(["silent", "B", "C", "D", "E"]))
