@@ -1,14 +1,14 @@
 # Notes
 
 ## Open questions about the spec
-- **Should `--give-up` count all languages together, and stop them all?** It doesn't: each language counts its own cues, and only it stops asking. The ticket says to stop asking the glossary, but rule 5 comes first, and a shared count would let 404s for one language leave a healthy one unchecked. So if the glossary is down for all, each language waits for its own N cues, which they do at the same time.
+- **May `--give-up` take longer if the glossary both hangs and is slow to take connections?** It does: 30 languages at 20 ms a connection take about 16 s in place of 13, and 12 s in place of 11 if no handshake ever ends. Until a language has had its turn to connect, nothing shows whether the glossary would answer it, so rule 5 comes first.
 
 ## Rules that must always hold
 1. A cue passes only if timing, reading speed and the glossary all passed it. One that the glossary never answered for is marked unchecked.
 2. No overlap, no cue too brief to see and no cue too fast to read gets through unless I accepted it, and a good cue isn't blamed for one. Nothing unseen makes a good cue too fast.
 3. A language's findings come out in cue order, and every cue that entered the pipeline is accounted for exactly once. Unless I cancel it, that's every cue in its file.
 4. Once I cancel a language, none of its cues enters the pipeline. Those already in it are finished, and I'm told where it stopped.
-5. Canceling one language, or its glossary calls going wrong, changes nothing in another's report. A run whose stalled calls could use up the open files is refused before any call.
+5. Canceling one language, or its glossary calls going wrong, changes nothing in another's report, while the glossary could still answer it. A run whose stalled calls could use up the open files is refused before any call.
 6. However slow the glossary is, only a limited number of cues are in the pipeline, and the run ends.
 7. The run reports success only if every cue of every language passed or was accepted.
 8. A cue never passes if it has nothing to see, or starts before the cue just before it, and no other cue is blamed for either.
@@ -41,6 +41,7 @@
 - With `--give-up N`, a language stops asking for the rest of the run once N of its cues in a row have had no answer, for any reason. A cue counts once, when its last attempt ends, so the order isn't always the file's. Any answer starts the count again, even on a retry or with unapproved terms.
 - Cues that are being asked about when a language gives up keep all their attempts, and an answer to one doesn't restart the asking. A cue that's only waiting in a queue isn't asked about, even in a canceled pipeline.
 - Like `--attempts`, a `--give-up` that's too large for a 64-bit integer is refused as out of range.
+- A call that waits for its turn to connect isn't using up its timeout or an attempt. Turns come in order, whatever the language. A cue that's waiting for one when its language gives up isn't asked about, unless it's for a retry.
 - The wait before a retry starts at up to 200 ms and doubles. Retry-After is obeyed, but no wait is over 30 s.
 - `starts before cue N`, `ends before it starts`, `no time to read it` and `has no text` are never offered, and no line of an `--accept` file hides them.
 - An accepted overlap counts the later cue as accepted. The earlier one has no fault, and passes.

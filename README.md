@@ -80,6 +80,11 @@ Each language counts for `--calls` calls, or for its number of cues if that's le
 
 If subcheck inherits open files from the program that starts it, fewer calls may fit. Beside the files that are open at its start, there has to be one for each call, a second for each of the first 48 calls, and 8 more.
 
+### A glossary that's slow to take connections
+A call that fails loses its connection, so languages whose calls are failing keep opening new ones. To keep them from crowding out the others, subcheck opens about 16 at a time. A language's first calls, and each call after a failed one, wait for their turn before their timeout starts. So failing languages may be slowed, to the pace at which the glossary takes connections. If it takes none for a quarter of `--timeout`, nobody waits.
+
+**There's no cure for a glossary that's too overloaded to answer a language in a separate run.** That's likelier over http, where a connection looks open before the glossary has taken it, so turns hold nothing back. For example, at one connection every 20 ms, 29 languages that get 404 cost a healthy one some of its cues over http, and none over https. Those cues are unchecked, and never pass. Leave out the failing languages, lower `--calls` or raise `--timeout`.
+
 ## The glossary service
 For each cue, until its language gives up, subcheck sends `POST /check` below the `--glossary` address. The text has no formatting tags, and keeps its line breaks. The call changes nothing, so it may be repeated.
 
@@ -119,4 +124,4 @@ Timing, Speed and Wording are about what the checks find, before any accepted fa
   - Only tested: working out that number, that its margin is enough, that a language makes no more calls than were counted, and the refusal and its message.
 - **Between the checks.** Each check hands every cue that it takes to the next queue, and adds only its own finding on that cue, made with that language's settings.
 
-The rest is only tested: the options, that each language gets its own file and limit, and the tasks and queues that join the stages. That includes that a canceled language drains, that languages don't hold each other up and that the run ends. The tests run the whole program against a fake glossary that stalls, fails and answers out of order. They compare generated runs with a plain model, with up to three languages, each with its own limit, text in several scripts and lines, cancels of any of them, offers, acceptances that match or just miss, and `--give-up`. The model only follows giving up with `--calls 1`, and examples cover several calls at once. The scripts in test/, which need Python 3 and `openssl`, run the built program over real connections. One stalls all but one language under real limits on open files, by http and https, though only to a host with one address.
+The rest is only tested: the options, that each language gets its own file and limit, and the tasks and queues that join the stages. That includes that a canceled language drains, that languages don't hold each other up, taking turns to connect, and that the run ends. The tests run the whole program against a fake glossary that stalls, fails and answers out of order. They compare generated runs with a plain model, with up to three languages, each with its own limit, text in several scripts and lines, cancels of any of them, offers, acceptances that match or just miss, and `--give-up`. The model only follows giving up with `--calls 1`, and examples cover several calls at once. The scripts in test/, which need Python 3 and `openssl`, run the built program over real connections. One stalls all but one language under real limits on open files, by http and https, though only to a host with one address. Another runs a healthy language beside 29 that go wrong in several ways, while the glossary is slow to take connections, and slow/crowding.py runs that to the end.

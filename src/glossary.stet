@@ -2,9 +2,10 @@
 import backoff
 import json { Json }
 import web
+import ./connections
 
 pub type Attempts = Int where it >= 1
-pub type Glossary { api: web.Client, attempts: Attempts }
+pub type Glossary { api: web.Client, timeout: Duration, attempts: Attempts }
 
 // A term in a cue that isn't approved, and what to write instead if the glossary says.
 pub data Term is Json { term: Text, approved: Text? }
@@ -26,8 +27,10 @@ const max_retry_delay = 30s
 // `timeout` limits each attempt. The client's own retries aren't used, because they wouldn't repeat
 // a call whose reply is garbled.
 pub fn at(url: Url, timeout: Duration, attempts: Attempts) -> Glossary {
-  Glossary { api: web.Client { site: web.site(url), timeout }, attempts }
+  Glossary { api: web.Client { site: web.site(url), timeout }, timeout, attempts }
 }
+
+pub fn Glossary.wait_to_connect(self) { connections.wait_for_turn(@timeout) }
 
 pub fn Glossary.check(self, language: Str, text: Str) -> Answer {
   // Every call asks about this text in this language.
@@ -65,7 +68,11 @@ pub fn Glossary.check(self, language: Str, text: Str) -> Answer {
   var retries = backoff.Backoff.new(@attempts, first_retry_delay, max_retry_delay)
   loop {
     terms = @ask(question) catch failure {
-      if failure.may_retry and retries.wait(at_least: failure.retry_after) { continue }
+      if failure.may_retry and retries.wait(at_least: failure.retry_after) {
+        @wait_to_connect()
+        continue
+      }
+
       return :unanswered(failure.reason)
     }
 

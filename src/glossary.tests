@@ -1,3 +1,8 @@
+import semaphore { Semaphore }
+import ./connections { FirstInLine }
+
+with FirstInLine = Semaphore.new(1)
+
 const approval = `{"unapproved":[]}`
 
 // Returns the answer after these replies, and the number of calls that it took.

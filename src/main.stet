@@ -4,13 +4,17 @@
 import cli
 import client
 import io
+import net { Net }
+import semaphore { Semaphore }
 import settings
 import system
 import tasks
+import tls { Tls }
 import ./acceptance
 import ./accepted { Accepted }
 import ./breaker
 import ./commands
+import ./connections { FirstInLine }
 import ./cues { Cue, Language }
 import ./gates { AllGates, Gates }
 import ./glossary
@@ -173,7 +177,11 @@ fn run(options: Options) -> u8 {
   all_gates = AllGates.new(tracks.map(track => track.language), config.capacity())
 
   // The pool is quiet because the report says why a cue is unchecked.
-  tallies = with Http = client.new_pool(quiet: true), Gates = take all_gates {
+  tallies = with Net = connections.CountedNet {},
+      Tls = connections.CountedTls {},
+      Http = client.new_pool(quiet: true),
+      FirstInLine = Semaphore.new(1),
+      Gates = take all_gates {
     commands.obey_during(() => tasks.map(tracks, track => pipeline.run(track, config))) catch e {
       fail Failure.lost_output("the report is incomplete: {e}")
     }

@@ -3,7 +3,8 @@
 //     admit -> timing -> reading speed -> wording -> report
 //
 // A stage closes its output when its input ends, so the pipeline drains from the front. Languages
-// share no queue and no task, so one that's held up doesn't hold up another.
+// share no queue and no task, so one that's held up doesn't hold up another. They only take turns
+// to open connections, in src/connections.stet.
 //
 // Canceling a language only shuts its gate, which ends `admit` early. It cancels no task, so it
 // takes no check and no retry from the cues that are already in the pipeline.
@@ -187,8 +188,13 @@ fn ask_glossary(language: Str, glossary: Glossary) {
       and checked == Checked { cue, timing, reading, wording }
   }
 
+  // An answer usually leaves a connection to reuse, so a healthy language isn't slowed.
+  var was_answered = false
   while queue.pop(wording_queue) is :ok(Paced { cue, timing, reading }) {
+    if not was_answered and not Asking.has_given_up() { glossary.wait_to_connect() }
+
     wording = ask_unless_given_up(glossary, language, cue.text)
+    was_answered = wording is :answered(_)
     if not queue.put(report_queue, Checked { cue, timing, reading, wording }) { break }
   }
 }
