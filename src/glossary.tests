@@ -83,6 +83,47 @@ test "the reason for a timeout doesn't name a default that isn't the editor's" {
   expect broken_call(:not_sent(:timed_out)).reason == "no connection in time"
 }
 
+// Each way that this program's calls can break. It has no proxy, rate limit or credential.
+fn broken_calls() -> List<web.SendResult> {
+  cuts: List<web.Truncation> = [
+    :ended_early,
+    :bad_framing,
+    :bad_headers,
+    :unmarked_end,
+    :timed_out,
+    :stalled,
+    :out_of_time,
+    :early_success,
+  ]
+  unsent: List<web.NotSent> = [
+    :denied,
+    :refused(:no_such_host),
+    :timed_out,
+    :untrusted(:chain),
+    :tls_mismatch,
+    :tls_unavailable,
+    :peer_closed,
+    :too_many,
+    :needs_client_certificate,
+  ]
+  others: List<web.SendResult> = [
+    :timed_out,
+    :lost(:no_response),
+    :lost(:bad_headers),
+    :lost(:early_success(200)),
+  ]
+  others
+    + web.TooLarge.all.map(limit => web.SendResult.too_large(200, limit))
+    + cuts.map(cut => web.SendResult.truncated(200, cut))
+    + unsent.map(cause => web.SendResult.not_sent(cause))
+}
+
+test "however a call breaks, its reason names nothing like max_body or Request.timeout" {
+  reasons = broken_calls().map(sent => broken_call(sent).reason)
+  signs = ["_", "Request.", "Network.", "Client."]
+  expect reasons.filter(reason => signs.any(sign => reason.contains(sign))).is_empty()
+}
+
 test "only the statuses that README.md lists are retried" {
   retried = List.filled_by(600, status => u16(status)).filter(status => is_temporary(status))
   expect retried == [408, 429] + List.filled_by(100, index => u16(500 + index))

@@ -1,6 +1,7 @@
 #!/usr/bin/env python3
 """Runs one cue against a glossary that ends its reply by hanging up, by http and https alike."""
 import sys
+from concurrent.futures import ThreadPoolExecutor
 
 sys.dont_write_bytecode = True
 from support import Glossary, trust_new_certificate, write_film
@@ -44,7 +45,23 @@ def test_reply_cut_short():
     )
 
 
+def test_every_cut():
+    """However its end is marked, a reply passes a cue just when all of it has come."""
+    body = b'{"unapproved":[],"v":1}'
+    for reply in [
+        HEAD + body,
+        b"HTTP/1.0 200 OK\r\ncontent-length: 23\r\n\r\n" + body,
+        b"HTTP/1.1 200 OK\r\ntransfer-encoding: chunked\r\n\r\n17\r\n" + body + b"\r\n0\r\n\r\n",
+    ]:
+        assert outcome(reply) == PASSED, reply
+        with ThreadPoolExecutor(8) as threads:
+            cuts = threads.map(lambda size: outcome(reply[:size], "--attempts", "2"), range(len(reply)))
+            for size, (exit_code, report, calls) in enumerate(cuts):
+                assert (exit_code, calls) == (3, 2), (reply[:size], report)
+
+
 trust_new_certificate()
 write_film(1)
 test_whole_reply()
 test_reply_cut_short()
+test_every_cut()
