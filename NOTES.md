@@ -4,7 +4,7 @@
 - **May `--give-up` take longer if the glossary both hangs and is slow to take connections?** It does: 30 languages at 20 ms a connection take about 16 s in place of 13, and 12 s in place of 11 if no handshake ever ends. Until a language has had its turn to connect, nothing shows whether the glossary would answer it, so rule 5 comes first.
 
 ## Rules that must always hold
-1. A cue passes only if timing, reading speed and the glossary all passed it. One that the glossary never answered for is marked unchecked.
+1. A cue passes only if timing, reading speed and the glossary all passed it. Only a whole reply is an answer, and a cue that the glossary never answered for is marked unchecked.
 2. No overlap, no cue too brief to see and no cue too fast to read gets through unless I accepted it, and a good cue isn't blamed for one. Nothing unseen makes a good cue too fast.
 3. A language's findings come out in cue order, and every cue that entered the pipeline is accounted for exactly once. Unless I cancel it, that's every cue in its file.
 4. Once I cancel a language, none of its cues enters the pipeline. Those already in it are finished, and I'm told where it stopped.
@@ -42,6 +42,7 @@
 - Cues that are being asked about when a language gives up keep all their attempts, and an answer to one doesn't restart the asking. A cue that's only waiting in a queue isn't asked about, even in a canceled pipeline.
 - Like `--attempts`, a `--give-up` that's too large for a 64-bit integer is refused as out of range.
 - A call that waits for its turn to connect isn't using up its timeout or an attempt. Turns come in order, whatever the language. A cue that's waiting for one when its language gives up isn't asked about, unless it's for a retry.
+- No finding names a setting that the editor doesn't have.
 - The wait before a retry starts at up to 200 ms and doubles. Retry-After is obeyed, but no wait is over 30 s.
 - `starts before cue N`, `ends before it starts`, `no time to read it` and `has no text` are never offered, and no line of an `--accept` file hides them.
 - An accepted overlap counts the later cue as accepted. The earlier one has no fault, and passes.

@@ -94,7 +94,9 @@ The service responds with status 200 and the terms that aren't approved. `approv
 
     {"unapproved": [{"term": "e-mail", "approved": "courriel"}]}
 
-A timeout, which covers the whole reply, a broken connection, an unreadable reply and the statuses 408, 429 and 5xx are retried. Any other status, such as a 404 for an unknown language, leaves the cue unchecked at once. If a reused connection closes before any reply, the call is sent once more within the same attempt, so the service may get a question up to twice `--attempts` times.
+The reply needs no length: over http or https, it may end by closing the connection. It's an answer only if all of its JSON came, and as many bytes as it promised.
+
+A timeout, which covers the whole reply, a broken connection, a reply that's unreadable or cut short, and the statuses 408, 429 and 5xx are retried. Any other status, such as a 404 for an unknown language, leaves the cue unchecked at once. If a reused connection closes before any reply, the call is sent once more within the same attempt, so the service may get a question up to twice `--attempts` times.
 
 ## What's proved, and what's tested
 Each rule below is proved, apart from what it calls only tested. They all share one gap: **each step is proved by itself, and no proof follows a cue through the queues from its file to the report.** That's only tested, though every run also checks that each cue that entered a pipeline is reported exactly once, and that no language has more verdicts than cues. It panics if not.
@@ -106,7 +108,7 @@ Timing, Speed and Wording are about what the checks find, before any accepted fa
 - **Speed.** A cue passes just when it has characters, and a viewer who reads at the limit can finish them while it's on screen. It's blamed for having no text just when it has no characters. A reported speed is the lowest limit that would pass it.
   - Only tested: what counts as a character. Every Unicode character is tried.
 - **Wording.** Every call about a cue sends that cue's text and language. A cue that's asked about gets from one to `--attempts` attempts. Its answer is never made up or thrown away: it has one just when a call got a whole, well-formed reply with status 200, and its terms are that reply's.
-  - Only tested: that a failed call is retried and which ones are, the timeouts, the waits and the resend within an attempt.
+  - Only tested: which replies the HTTP client takes to be whole, the words for a failed call, that it's retried and which ones are, the timeouts, the waits and the resend within an attempt.
 - **Giving up.** subcheck gives up just when it has counted N cues in a row with no answer, and then for good. So it never does without `--give-up`, or while every cue is answered. A cue whose turn comes after that causes no call. Any other cue is asked about as usual, and counted once, by how its last attempt ended.
   - Only tested: that each language has one count of its own, which all of its calls share, and that an unasked cue causes no wait.
 - **Verdicts.** A cue passes just when all three checks passed it. It's unchecked just when the glossary didn't answer or wasn't asked. One that failed or is unchecked gets a single line, which lists its faults that aren't accepted and no others. The glossary's words can't add a line.
@@ -124,4 +126,4 @@ Timing, Speed and Wording are about what the checks find, before any accepted fa
   - Only tested: working out that number, that its margin is enough, that a language makes no more calls than were counted, and the refusal and its message.
 - **Between the checks.** Each check hands every cue that it takes to the next queue, and adds only its own finding on that cue, made with that language's settings.
 
-The rest is only tested: the options, that each language gets its own file and limit, and the tasks and queues that join the stages. That includes that a canceled language drains, that languages don't hold each other up, taking turns to connect, and that the run ends. The tests run the whole program against a fake glossary that stalls, fails and answers out of order. They compare generated runs with a plain model, with up to three languages, each with its own limit, text in several scripts and lines, cancels of any of them, offers, acceptances that match or just miss, and `--give-up`. The model only follows giving up with `--calls 1`, and examples cover several calls at once. The scripts in test/, which need Python 3 and `openssl`, run the built program over real connections. One stalls all but one language under real limits on open files, by http and https, though only to a host with one address. Another runs a healthy language beside 29 that go wrong in several ways, while the glossary is slow to take connections, and slow/crowding.py runs that to the end.
+The rest is only tested: the options, that each language gets its own file and limit, and the tasks and queues that join the stages. That includes that a canceled language drains, that languages don't hold each other up, taking turns to connect, and that the run ends. The tests run the whole program against a fake glossary that stalls, fails and answers out of order. They compare generated runs with a plain model, with up to three languages, each with its own limit, text in several scripts and lines, cancels of any of them, offers, acceptances that match or just miss, and `--give-up`. The model only follows giving up with `--calls 1`, and examples cover several calls at once. The scripts in test/, which need Python 3 and `openssl`, run the built program over real connections. One stalls all but one language under real limits on open files, by http and https, though only to a host with one address. Another runs a healthy language beside 29 that go wrong in several ways, while the glossary is slow to take connections, and slow/crowding.py runs that to the end. A third cuts replies short at every byte.

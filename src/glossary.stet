@@ -81,12 +81,14 @@ pub fn Glossary.check(self, language: Str, text: Str) -> Answer {
 }
 
 fn Glossary.ask(self, question: Str) -> List<Term> {
-  // With `truncate_body`, an error's Retry-After is kept even if its body breaks off.
+  // With `truncate_body`, an error's Retry-After is kept even if its body breaks off. A body that
+  // ends by the connection closing may have been cut short, but then it isn't a whole JSON object.
   request = web.Request {
     method: "POST",
     body: :json(question),
     effect: :reads,
     truncate_body: true,
+    allow_close_delimited: true,
   }
 
   sent = @api.send("/check", request)
@@ -104,7 +106,7 @@ fn Glossary.ask(self, question: Str) -> List<Term> {
   terms_in(response.body) else fail CallFailure { reason: "unreadable reply" }
 }
 
-// The client's own words for a timeout name its default and its settings, which aren't the
+// The client's own words for some failures name its defaults and its settings, which aren't the
 // editor's.
 fn broken_call(sent: web.SendResult) -> CallFailure {
   if sent.status() is some(status) and status != 200 {
@@ -113,6 +115,8 @@ fn broken_call(sent: web.SendResult) -> CallFailure {
 
   reason = match sent {
     :truncated(_, :timed_out | :stalled | :out_of_time) => "the reply didn't finish in time"
+    :truncated(_, :unmarked_end) => "the reply was cut short"
+    :too_large(_, _) => "the reply was too large"
     :not_sent(:timed_out) => "no connection in time"
     else => sent.describe()
   }
