@@ -686,6 +686,21 @@ test "a cancel that comes after the last cue was admitted changes nothing" {
   })
 }
 
+fn ignored(quoted: Str) -> Text {
+  "subcheck: ignored {quoted} on standard input. The only command is: cancel CODE. In a shell's loop, add < /dev/null"
+}
+
+test "the names that a shell's loop meant for later runs are each reported as ignored" {
+  with_tool(() => {
+    write_file("en.srt", well_timed(["slow"]))
+    process = start_subcheck("-l en 17 en.srt")
+    process.type_text("reel2\n\nreel3\n")
+    process.close_input()
+    expect process.wait_for_exit(1m) == 0
+    expect process.stderr() == lines([ignored(`"reel2"`), ignored(`"reel3"`)])
+  })
+}
+
 test "a mistyped command cancels nothing, and nor does the end of the input" {
   with_tool(() => {
     write_file("en.srt", well_timed(List.filled(20, "slow")))
@@ -698,12 +713,12 @@ test "a mistyped command cancels nothing, and nor does the end of the input" {
     process.close_input()
     expect process.wait_for_exit(1m) == 0
     expect process.stderr() == lines([
-      "subcheck: the only command is: cancel CODE",
-      "subcheck: the only command is: cancel CODE",
+      ignored(`"cancel"`),
+      ignored(`"stop en"`),
       "subcheck: eng isn't one of this run's languages",
       "subcheck: EN isn't one of this run's languages",
-      "subcheck: the only command is: cancel CODE",
-      "subcheck: the only command is: cancel CODE",
+      ignored(`"cancel en now"`),
+      ignored("\"\u{fffd}\""),
     ])
   })
 }
