@@ -1,4 +1,5 @@
 // These tests run the real main on a simulated machine.
+import json
 import random
 import sim
 import unix { FakeProcess, Process }
@@ -698,6 +699,21 @@ test "the names that a shell's loop meant for later runs are each reported as ig
     process.close_input()
     expect process.wait_for_exit(1m) == 0
     expect process.stderr() == lines([ignored(`"reel2"`), ignored(`"reel3"`)])
+  })
+}
+
+test "whatever an ignored line holds, one safe line gives all of it" (text: Text, is_long: Bool) {
+  line = " reel {text.replace("\n", "")}{if is_long { "\u{1b}é".repeat(1000) } else { "" }}\t"
+  with_tool(() => {
+    write_file("en.srt", well_timed(["slow"]))
+    process = start_subcheck("-l en 17 en.srt")
+    process.type_text("{line}\n")
+    expect process.wait_for_exit(1m) == 0
+
+    message = process.stderr()
+    expect message.char_list().filter(c => c.is_unsafe_to_print()) == ['\n']
+    quoted = message.trim_prefix("subcheck: ignored ").cut_last('"').0 + "\""
+    expect json.unquote(quoted) == line and message == "{ignored(quoted)}\n"
   })
 }
 
