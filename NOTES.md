@@ -52,6 +52,6 @@
 - In an offer, a control character has JSON's short escape if there is one, such as `\t`. Anything else that's unsafe to print is written like `\u200f`.
 - An acceptance whose cue is still in the file isn't stale, even if the cue no longer has that fault.
 - An accepted overlap of two identical cues doesn't go stale when one is deleted, since both of the line's cues match the one that's left. So if the copy comes back, its overlap is still accepted.
-- A cancel has to spell the language's code exactly. It's acknowledged on standard error, as is a command that isn't understood. The end of standard input cancels nothing.
+- A cancel has to spell the language's code exactly. It's acknowledged on standard error. An ignored line is quoted whole, with its spaces, and with U+FFFD for bytes that aren't UTF-8. The end of standard input cancels nothing.
 - A cancel takes no retries from the cues in its pipeline. If the last cue was already admitted, the language is reported as finished.
 - Ctrl-C ends the whole run at once, with no summaries.

@@ -24,7 +24,11 @@ It prints a line for each cue that failed or is unchecked, and then a summary of
 
     fr canceled before cue 17 at 00:00:17,000, after 16 of 50 cues: 16 passed, 0 failed, 0 unchecked
 
-Since it reads standard input, add `< /dev/null` to run it in a shell's background, or the shell will stop it when you next type.
+**In a shell's loop, add `< /dev/null`.** Otherwise the first run of a `while read film` loop takes the other films' names for commands, and they're never checked. That doesn't change the exit code, but each line that's neither blank nor a command is reported on standard error:
+
+    subcheck: ignored "reel2" on standard input. The only command is: cancel CODE. In a shell's loop, add < /dev/null
+
+Add it to run subcheck in a shell's background too, or the shell will stop it when you next type.
 
 | Option | Default | Meaning |
 |-|-|-|

@@ -29,7 +29,7 @@ fn cue_text(cue: Identity) -> Text {
 }
 
 // JSON leaves some characters as they are that are unsafe to print, such as direction marks.
-fn quote(text: Str) -> Text {
+pub fn quote(text: Str) -> Text {
   var quoted = ""
   for c in json.quote(text).chars {
     if c.is_unsafe_to_print() {

@@ -1,6 +1,7 @@
 // The editor's commands, which come on standard input while the checks run.
 import io
 import tasks
+import ./acceptance
 import ./gates { Gates }
 
 // Runs `work`, and obeys commands until it's done.
@@ -19,8 +20,16 @@ fn obey(command: Str) {
   match command.words().list() {
     [] => {}
     ["cancel", language] => cancel(language)
-    else => Log.line("subcheck: the only command is: cancel CODE")
+    else => ignore(command)
   }
+}
+
+// This doesn't use Log, which would cut a long line short.
+fn ignore(line: Str) {
+  io.print_error(
+    "subcheck: ignored {acceptance.quote(line)} on standard input. "
+      + "The only command is: cancel CODE. In a shell's loop, add < /dev/null"
+  )
 }
 
 fn cancel(language: Str) {
