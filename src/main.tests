@@ -949,6 +949,17 @@ test "a file of acceptances that can't be read, or has a bad line in any languag
   })
 }
 
+test "a second --accept is refused before any call" {
+  with_tool(() => {
+    write_file("en.srt", srt_file([(1000, 1400, "Hi"), (4000, 4400, "Yo")]))
+    write_file("a.txt", `accept en brevity 00:00:01,000 --> 00:00:01,400 "Hi"`)
+    write_file("b.txt", `accept en brevity 00:00:04,000 --> 00:00:04,400 "Yo"`)
+    expect subcheck("--accept a.txt --accept {each("b.txt", "a.txt")} -l en 17 en.srt")
+      == refusal("--accept can only be given once (see --help)")
+    expect Peers.asked.is_empty()
+  })
+}
+
 test "once a cue's tags or times change, its faults return and its lines are stale" {
   with_tool(() => {
     write_file("fr.srt", srt_file([
