@@ -960,6 +960,21 @@ test "a second --accept is refused before any call" {
   })
 }
 
+test "no file that the command line names is ignored, so a missing one always stops the run" {
+  with_tool(() => {
+    write_file("ok.txt", "")
+    var arguments = [
+      "-l en 17 good.srt",
+      each("", "--accept ok.txt", "--accept=ok.txt", "-l de 17 good.srt"),
+    ].map(argument => "{argument}")
+    missing = each("--accept gone", "--accept=gone", "-l en 17 gone", "-l fr 17 gone")
+    arguments.insert(each(0..=2), missing)
+
+    run = subcheck(arguments.join(" "))
+    expect run.exit_code == 2 and run.stdout == "" and Peers.asked.is_empty()
+  })
+}
+
 test "once a cue's tags or times change, its faults return and its lines are stale" {
   with_tool(() => {
     write_file("fr.srt", srt_file([
