@@ -47,7 +47,7 @@
 - `starts before cue N`, `ends before it starts`, `no time to read it` and `has no text` are never offered, and no line of an `--accept` file hides them.
 - An accepted overlap counts the later cue as accepted. The earlier one has no fault, and passes.
 - An acceptance has to be spaced and timed as it's offered, with single spaces and a comma in each time, and nothing may follow it, not even a comment. Its strings may use any of JSON's escapes, except half of a surrogate pair. The language's code has to match in case too.
-- If `--accept` is given twice, only the last file is read.
+- `--accept` is refused if it's given twice, even with the same file. Of any other option but `--language`, the last value counts.
 - A refusal names the first bad line of the `--accept` file. If the file isn't UTF-8, it names just the file.
 - In an offer, a control character has JSON's short escape if there is one, such as `\t`. Anything else that's unsafe to print is written like `\u200f`.
 - An acceptance whose cue is still in the file isn't stale, even if the cue no longer has that fault.

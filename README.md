@@ -39,7 +39,7 @@ Add it to run subcheck in a shell's background too, or the shell will stop it wh
 | `--calls` | 4 | The calls that each language makes at once |
 | `--queue-size` | 4 | The size of each queue. A language's pipeline holds at most three times this many cues, plus `--calls` |
 | `--offer` | | After a cue's line, print the lines that would accept its faults |
-| `--accept` | | A file of such lines, whose faults are hidden |
+| `--accept` | | A file of such lines, whose faults are hidden. A second `--accept` is refused |
 
 | Exit code | Meaning |
 |-|-|

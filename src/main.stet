@@ -194,8 +194,18 @@ fn report_error(exit_code: u8, message: Str) -> u8 {
   io.report(exit_code, "subcheck: {system.unquoted_line(message)}")
 }
 
+// cli keeps only an option's last value. It can refuse repeats, but only of all options or none,
+// and --help would call a List repeatable.
+fn is_accept_repeated() -> Bool {
+  Env.args().count(argument => argument.cut('=').0 == "--accept") > 1
+}
+
 fn main() -> u8 {
   options = cli.read<Options>("subcheck") catch e { return cli.report(e) }
+  if is_accept_repeated() {
+    return cli.report(cli.invalid("subcheck", "--accept can only be given once"))
+  }
+
   run(options) catch failure {
     match failure {
       :bad_input(message) => report_error(2, message)
