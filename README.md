@@ -2,7 +2,7 @@
 Checks a film's subtitles in several languages at once. Each language is a SubRip (.srt) file in UTF-8, and its cues pass through three concurrent checks, joined by queues of limited size:
 
 - **Timing** catches a cue that starts before the one just before it in the file, overlaps an earlier one, or is too brief to see. Of two that are out of order, the later in the file fails and names the other, though either may have the wrong time. A wrong time that leaves the starts in order, such as a later hour on the last cue, isn't caught this way.
-- **Reading speed** compares characters per second with your limit for that language, and catches a cue that has no text, or only tags, spaces, control characters and invisible marks. The blank braille cell, U+2800, counts as a space.
+- **Reading speed** compares characters per second with your limit for that language, and catches a cue that has no text, or only tags, spaces, control characters and invisible marks. The blank braille cell, U+2800, counts as a space. `&nbsp;`, `\h` and tags other than `<b>`, `<i>`, `<s>`, `<u>`, `<font>` and `{\…}` are text as written, so they count as characters and the glossary is sent them.
 - **Approved wording** asks a glossary service over HTTP. Slow or failed calls are retried, and a cue that never gets an answer is marked unchecked.
 
 ## Running it

@@ -1,4 +1,5 @@
 # Reviews
+The bugs below have since been fixed, and the questions settled. README.md and NOTES.md say what holds today.
 
 ## 2027-01-06, of acd1e7e (a second look at the same code)
 One new bug, in keeping languages apart. The first review's bug and questions, below, are still open.

@@ -312,6 +312,15 @@ test "control characters and the blank braille cell aren't text, but other brail
   })
 }
 
+test "what a converter leaves behind is text as written" {
+  with_tool(() => {
+    (text, speed) = each(("&nbsp;", 6), (`\h`, 2), ("<c.yellow></c>", 14))
+    write_file("en.srt", srt_file([(0, 1000, text)]))
+    expect subcheck("-l en 1 en.srt").stdout.contains("failed: too fast at {speed}.0 characters")
+    expect questions_about("en") == [text]
+  })
+}
+
 test "DOS's end-of-file mark doesn't make the last cue too fast" {
   with_tool(() => {
     write_file("en.srt", "1\r\n00:00:01,000 --> 00:00:02,000\r\nWhere is the car?\r\n\u{1a}")
