@@ -176,12 +176,7 @@ fn run(options: Options) -> u8 {
   check_calls(tracks, config.calls, room)
   all_gates = AllGates.new(tracks.map(track => track.language), config.capacity())
 
-  // The pool is quiet because the report says why a cue is unchecked.
-  tallies = with Net = connections.CountedNet {},
-      Tls = connections.CountedTls {},
-      Http = client.new_pool(quiet: true),
-      FirstInLine = Semaphore.new(1),
-      Gates = take all_gates {
+  tallies = with Gates = take all_gates {
     commands.obey_during(() => tasks.map(tracks, track => pipeline.run(track, config))) catch e {
       fail Failure.lost_output("the report is incomplete: {e}")
     }
@@ -206,10 +201,16 @@ fn main() -> u8 {
     return cli.report(cli.invalid("subcheck", "--accept can only be given once"))
   }
 
-  run(options) catch failure {
-    match failure {
-      :bad_input(message) => report_error(2, message)
-      :lost_output(message) => report_error(4, message)
+  // The pool is quiet because the report says why a cue is unchecked.
+  with Net = connections.CountedNet {},
+      Tls = connections.CountedTls {},
+      Http = client.new_pool(quiet: true),
+      FirstInLine = Semaphore.new(1) {
+    run(options) catch failure {
+      match failure {
+        :bad_input(message) => report_error(2, message)
+        :lost_output(message) => report_error(4, message)
+      }
     }
   }
 }
