@@ -11,7 +11,7 @@ import semaphore { Semaphore }
 import tasks
 import tls { Tls }
 
-// So many are still opened within the default timeout if the glossary takes 100 ms over each.
+// The last of these still beats the default timeout if the glossary takes 100 ms over each.
 const max_opening = 16
 
 // ## Taking turns
