@@ -18,7 +18,11 @@ with Process = FakeProcess.new()
 const good_file = "1\n00:00:01,000 --> 00:00:03,000\nHello.\n"
 
 fn with_tool(scene: fn()) {
-  scenarios.run(main, autostart: false, files: [("good.srt", good_file)], scene)
+  scenarios.run(main, autostart: false, files: [("good.srt", good_file)], () => {
+    // Asking for a peer's address creates it, and a scene can't set its behavior until it exists.
+    _ = peer_address("glossary")
+    scene()
+  })
 }
 
 fn subcheck(arguments: Str) -> CommandResult {
@@ -27,6 +31,11 @@ fn subcheck(arguments: Str) -> CommandResult {
 
 fn start_subcheck(arguments: Str) -> HostProcess {
   start_command("--glossary {peer_address("glossary")} {arguments}")
+}
+
+// Nothing listens at this address, so every cue is unchecked.
+fn subcheck_without_glossary(arguments: Str, attempts: Int = 1) -> CommandResult {
+  run_command("--glossary http://127.0.0.1:1 --attempts {attempts} {arguments}")
 }
 
 fn refusal(message: Str) -> CommandResult {
@@ -190,7 +199,7 @@ fn expect_unchecked(file: Str, expected: [(Str, Str)]) {
   }
 
   report.add("en finished {expected.size} cues: 0 passed, 0 failed, {expected.size} unchecked\n")
-  expect run_command("--glossary http://127.0.0.1:1 --attempts 1 -l en 17 en.srt")
+  expect subcheck_without_glossary("-l en 17 en.srt")
     == CommandResult { exit_code: 3, stdout: report }
 }
 
@@ -420,7 +429,6 @@ test "the editor chooses the timeout and the number of attempts" {
 
 test "a reply that starts but takes too long to finish times out, and is retried" {
   with_tool(() => {
-    _ = peer_address("glossary")
     set_peer_behavior("glossary", Behavior {
       body: `{"unapproved":[]}`,
       send_duration: each(1s, 1h),
@@ -438,7 +446,6 @@ test "a reply that starts but takes too long to finish times out, and is retried
 
 test "by default a call has 2 seconds" {
   with_tool(() => {
-    _ = peer_address("glossary")
     (delay, exit_code) = each((1900ms, 0), (2100ms, 3))
     set_peer("glossary", :slow(delay))
     expect subcheck("-l en 17 good.srt").exit_code == exit_code
@@ -455,7 +462,6 @@ test "a request to wait is obeyed, but only for 30 seconds" {
 
 test "a request to wait is obeyed, even if its body never finishes" {
   with_tool(() => {
-    _ = peer_address("glossary")
     set_peer_behavior("glossary", Behavior {
       response: :status(each(429, 503)),
       headers: [("retry-after", "10")],
@@ -485,7 +491,6 @@ test "the wait before a retry starts at up to 200 ms and doubles, but never pass
 
 test "an unchecked cue's other faults are still listed" {
   with_tool(() => {
-    _ = peer_address("glossary")
     set_peer("glossary", each(:down, :drop, :stall, :status(503)))
     write_file("en.srt", srt_file([(0, 500, "A")]))
     run = subcheck("-l en 17 en.srt")
@@ -498,7 +503,6 @@ test "an unchecked cue's other faults are still listed" {
 
 test "the glossary can't forge a line of the report" {
   with_tool(() => {
-    _ = peer_address("glossary")
     set_peer_behavior("glossary", Behavior { body: `{"unapproved":[{"term":"a\nb\u001b"}]}` })
     expect subcheck("-l en 17 good.srt").stdout == lines([
       "en cue 1 at 00:00:01,000 failed: \"a\u{fffd}b\u{fffd}\" isn't approved",
@@ -761,11 +765,6 @@ test "Ctrl-C ends the whole run at once, with no summaries" {
 
 // ## Offering and accepting
 
-// With no glossary, every cue is unchecked.
-fn subcheck_alone(arguments: Str) -> CommandResult {
-  run_command("--glossary http://127.0.0.1:1 --attempts 1 {arguments}")
-}
-
 fn incomplete(report: [Str]) -> CommandResult {
   CommandResult { exit_code: 3, stdout: lines(report) }
 }
@@ -785,7 +784,7 @@ fn french_cues() -> List<(cues.Time, cues.Time, Str)> {
 test "each fault is offered just after its cue's line, even if the cue is unchecked" {
   with_tool(() => {
     write_file("fr.srt", srt_file(french_cues()))
-    expect subcheck_alone("--offer -l fr 17 fr.srt") == incomplete([
+    expect subcheck_without_glossary("--offer -l fr 17 fr.srt") == incomplete([
       "fr cue 1 at 00:00:01,000 unchecked: {no_answer}",
       "fr cue 2 at 00:00:02,000 unchecked: overlaps cue 1; {no_answer}",
       french_overlap,
@@ -804,7 +803,7 @@ fn broken_file() -> Text {
 test "a fault that can't be accepted isn't offered" {
   with_tool(() => {
     write_file("en.srt", broken_file())
-    expect subcheck_alone("--offer -l en 17 en.srt") == incomplete([
+    expect subcheck_without_glossary("--offer -l en 17 en.srt") == incomplete([
       "en cue 1 at 00:00:09,000 unchecked: ends before it starts; no time to read it; {no_answer}",
       "en cue 2 at 00:00:05,000 unchecked: starts before cue 1; has no text; {no_answer}",
       "en cue 3 at 00:00:10,000 unchecked: too brief to see at 0 ms; no time to read it; {no_answer}",
@@ -816,7 +815,6 @@ test "a fault that can't be accepted isn't offered" {
 
 test "each of the glossary's terms is offered exactly, and can't forge a line" {
   with_tool(() => {
-    _ = peer_address("glossary")
     set_peer_behavior("glossary", Behavior {
       body: `{"unapproved":[{"term":"a\nb\u001b"},{"term":"Hello","approved":"Hi"}]}`,
     })
@@ -835,7 +833,7 @@ test "accepted faults are left off an unchecked cue's line, whatever its number 
     write_file("fr.srt", srt_file([(0, 900, "Paris.")] + french_cues()).replace("\n", "\r\n"))
     accepted = [french_overlap, french_brevity, french_speed, french_brevity]
     write_file("ok.txt", "\u{feff}# Signs and quick lines\r\n\r\n{accepted.join("\r\n")}\r\n")
-    expect subcheck_alone("--accept ok.txt --offer -l fr 12 fr.srt") == incomplete([
+    expect subcheck_without_glossary("--accept ok.txt --offer -l fr 12 fr.srt") == incomplete([
       "fr cue 1 at 00:00:00,000 unchecked: {no_answer}",
       "fr cue 2 at 00:00:01,000 unchecked: {no_answer}",
       "fr cue 3 at 00:00:02,000 unchecked: {no_answer}",
@@ -871,7 +869,7 @@ test "an accepted sign can't hide two lines of dialogue that collide" {
       "accept en overlap {question} with {sign}",
       "accept en overlap {answer} with {sign}",
     ]))
-    expect subcheck_alone("--accept ok.txt --offer -l en 17 en.srt") == incomplete([
+    expect subcheck_without_glossary("--accept ok.txt --offer -l en 17 en.srt") == incomplete([
       "en cue 1 at 00:00:01,000 unchecked: {no_answer}",
       "en cue 2 at 00:00:02,000 unchecked: {no_answer}",
       "en cue 3 at 00:00:04,000 unchecked: overlaps cue 1; {no_answer}",
@@ -891,7 +889,7 @@ test "a line accepts just its own fault, in its own language" {
       "accept fr brevity {darn}",
       "accept en term \"Darn\" {darn}",
     ]))
-    expect subcheck_alone("--accept ok.txt -l en 17 en.srt") == incomplete([
+    expect subcheck_without_glossary("--accept ok.txt -l en 17 en.srt") == incomplete([
       "en cue 1 at 00:00:01,000 unchecked: too brief to see at 400 ms; {no_answer}",
       "en finished 1 cue: 0 passed, 0 accepted, 0 failed, 1 unchecked",
     ])
@@ -993,7 +991,7 @@ test "once a cue's tags or times change, its faults return and its lines are sta
     ]))
     german = `accept de speed 00:00:01,000 --> 00:00:02,000 "Weg"`
     write_file("ok.txt", lines([french_overlap, french_brevity, french_speed, german]))
-    expect subcheck_alone("--accept ok.txt -l fr 17 fr.srt") == incomplete([
+    expect subcheck_without_glossary("--accept ok.txt -l fr 17 fr.srt") == incomplete([
       "fr cue 1 at 00:00:01,000 unchecked: {no_answer}",
       "fr cue 2 at 00:00:02,000 unchecked: overlaps cue 1; {no_answer}",
       "fr cue 3 at 00:00:07,000 unchecked: too brief to see at 401 ms; too fast at 27.5 characters a second (limit 17.0); {no_answer}",
@@ -1051,24 +1049,15 @@ test "a canceled summary counts accepted cues, and a cue that's left out isn't s
 const not_asked = "not asked, since the glossary wasn't answering"
 const unavailable = "no answer from the glossary (status 503)"
 
-// A file with no faults of timing or speed, whose cues start at 1, 4, 7 seconds and so on.
-fn every_three_seconds(texts: [Text]) -> Text {
-  srt_file(List.filled_by(texts.size, index => {
-    (cues.Time(index * 3000 + 1000), cues.Time(index * 3000 + 3000), texts[index][..])
-  }))
-}
-
 test "an answer on a retry starts the count again, and the cues after the limit cause no call" {
   with_tool(() => {
-    write_file("en.srt", every_three_seconds([
-      "1 broken", "2 flaky", "3 broken", "4 broken", "5", "6",
-    ]))
+    write_file("en.srt", well_timed(["1 broken", "2 flaky", "3 broken", "4 broken", "5", "6"]))
     expect subcheck("--calls 1 --attempts 2 --give-up 2 -l en 17 en.srt") == incomplete([
-      "en cue 1 at 00:00:01,000 unchecked: {unavailable}",
-      "en cue 3 at 00:00:07,000 unchecked: {unavailable}",
-      "en cue 4 at 00:00:10,000 unchecked: {unavailable}",
-      "en cue 5 at 00:00:13,000 unchecked: {not_asked}",
-      "en cue 6 at 00:00:16,000 unchecked: {not_asked}",
+      "en cue 1 at 00:01:00,000 unchecked: {unavailable}",
+      "en cue 3 at 00:03:00,000 unchecked: {unavailable}",
+      "en cue 4 at 00:04:00,000 unchecked: {unavailable}",
+      "en cue 5 at 00:05:00,000 unchecked: {not_asked}",
+      "en cue 6 at 00:06:00,000 unchecked: {not_asked}",
       "en finished 6 cues: 1 passed, 0 failed, 5 unchecked",
     ])
     expect Peers.asked.map(asked => asked.text[..1]).join("") == "11223344"
@@ -1078,16 +1067,15 @@ test "an answer on a retry starts the count again, and the cues after the limit 
 test "each cue counts once toward giving up, however many attempts it has" {
   with_tool(() => {
     (cue_count, attempts, limit) = each((3, 1, 3), (3, 3, 2), (60, 3, 3))
-    write_file("en.srt", every_three_seconds(List.filled_by(cue_count, at => "Line {at + 1}")))
+    write_file("en.srt", well_timed(List.filled_by(cue_count, at => "Line {at + 1}")))
     var report = ""
     for index in 0..cue_count {
-      place = "cue {index + 1} at {cues.time_text(cues.Time(index * 3000 + 1000))}"
+      place = "cue {index + 1} at {cues.time_text(cues.Time((index + 1) * 60_000))}"
       report.add("en {place} unchecked: {if index < limit { no_answer } else { not_asked }}\n")
     }
 
     report.add("en finished {cue_count} cues: 0 passed, 0 failed, {cue_count} unchecked\n")
-    options = "--calls 1 --attempts {attempts} --give-up {limit}"
-    expect run_command("--glossary http://127.0.0.1:1 {options} -l en 17 en.srt")
+    expect subcheck_without_glossary("--calls 1 --give-up {limit} -l en 17 en.srt", attempts)
       == CommandResult { exit_code: 3, stdout: report }
   })
 }
@@ -1101,7 +1089,7 @@ test "a cue that isn't asked about still gets its other checks" {
       (8500, 8900, "Wait for me!"),
       (8000, 8400, "<i></i>"),
     ]))
-    expect subcheck_alone("--calls 1 --give-up 2 -l en 17 en.srt") == incomplete([
+    expect subcheck_without_glossary("--calls 1 --give-up 2 -l en 17 en.srt") == incomplete([
       "en cue 1 at 00:00:01,000 unchecked: {no_answer}",
       "en cue 2 at 00:00:04,000 unchecked: {no_answer}",
       "en cue 3 at 00:00:07,000 unchecked: {not_asked}",
@@ -1126,7 +1114,7 @@ test "a cue that isn't asked about has its faults offered or hidden, but is neve
       "accept fr term \"Zut\" {zut}",
       `accept fr speed 00:00:09,000 --> 00:00:09,500 "Parti."`,
     ]))
-    run = subcheck_alone("--calls 1 --give-up 1 --accept ok.txt --offer -l fr 17 fr.srt")
+    run = subcheck_without_glossary("--calls 1 --give-up 1 --accept ok.txt --offer -l fr 17 fr.srt")
     expect run == incomplete([
       "fr cue 1 at 00:00:01,000 unchecked: {no_answer}",
       "fr cue 2 at 00:00:02,000 unchecked: {not_asked}",
@@ -1148,7 +1136,6 @@ test "--give-up takes only a whole number of at least 1" {
 
 test "a cue counts toward giving up whatever left it without an answer" {
   with_tool(() => {
-    _ = peer_address("glossary")
     set_peer_behavior(
       "glossary",
       each(
@@ -1169,7 +1156,7 @@ test "a cue counts toward giving up whatever left it without an answer" {
 test "cues that are being asked about keep their attempts, and an answer doesn't restart the asking" {
   with_tool(() => {
     // Cue 3 ends first. The last four only enter the pipeline after cue 1's answer.
-    write_file("en.srt", well_timed(["busy lazer", "silent", "broken"] + List.filled(7, "A"[..])))
+    write_file("en.srt", well_timed(["busy lazer", "silent", "broken"] + List.filled(7, "A")))
     run = subcheck("--calls 3 --queue-size 1 --give-up 1 -l en 17 en.srt")
     expect run.exit_code == 3 and run.stdout.count(not_asked) == 7
     expect run.stdout.starts_with(lines([
@@ -1213,7 +1200,7 @@ test "each language gives up by its own cues alone" {
 
 test "when the glossary hangs, a film waits for just two rounds of cues" {
   with_tool(() => {
-    write_file("en.srt", every_three_seconds(List.filled(200, "silent")))
+    write_file("en.srt", well_timed(List.filled(200, "silent")))
     process = start_subcheck("--give-up 3 -l en 17 en.srt")
 
     // A round takes up to 6.6 s. The first two cues to end make way for two more.
@@ -1224,7 +1211,7 @@ test "when the glossary hangs, a film waits for just two rounds of cues" {
 
 test "when the glossary hangs, 30 languages give up as quickly as one" {
   with_tool(() => {
-    write_file("a.srt", every_three_seconds(List.filled(20, "silent")))
+    write_file("a.srt", well_timed(List.filled(20, "silent")))
     tracks = List.filled_by(30, index => "-l x{index} 17 a.srt").join(" ")
     expect start_subcheck("--give-up 3 {tracks}").wait_for_exit(14s) == 3
     expect Peers.asked.size == 30 * 6 * 3
@@ -1557,8 +1544,7 @@ test "whatever goes wrong with the calls, each admitted cue is reported honestly
   with_tool(() => {
     texts =
       List.filled_by(8, index => if index % 2 == 0 { "{index + 1} lazer" } else { "{index + 1}" })
-    write_file("a.srt", well_timed(texts.map(text => text[..])))
-    _ = peer_address("glossary")
+    write_file("a.srt", well_timed(texts))
     set_peer("glossary", :flaky(40))
 
     process = simulate(only: [], () => {

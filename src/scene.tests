@@ -43,10 +43,10 @@ pub fn srt_file(all: [(cues.Time, cues.Time, Str)]) -> Text {
 }
 
 // A file with no faults of timing or speed, in which cue n starts at n minutes.
-pub fn well_timed(texts: [Str]) -> Text {
+pub fn well_timed(texts: [Text]) -> Text {
   srt_file(List.filled_by(texts.size, index => {
     start = (index + 1) * 60_000
-    (cues.Time(start), cues.Time(start + 5000), texts[index])
+    (cues.Time(start), cues.Time(start + 5000), texts[index][..])
   }))
 }
 
