@@ -195,7 +195,8 @@ fn is_accept_repeated() -> Bool {
   Env.args().count(argument => argument.cut('=').0 == "--accept") > 1
 }
 
-fn main() -> u8 {
+// This is pub so that src/scene.tests can run it.
+pub fn main() -> u8 {
   options = cli.read<Options>("subcheck") catch e { return cli.report(e) }
   if is_accept_repeated() {
     return cli.report(cli.invalid("subcheck", "--accept can only be given once"))

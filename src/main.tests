@@ -9,38 +9,14 @@ import server/scenarios {
 }
 import ./cues
 import ./model
-import ./scene { FakeGlossary, lines, report_on, srt_file, well_timed }
+import ./scene {
+  FakeGlossary, expect_unchecked, good_file, incomplete, lines, no_answer, questions_about, refusal,
+  report_on, srt_file, start_subcheck, subcheck, subcheck_without_glossary, well_timed, with_tool,
+}
 
 with scenarios
 with Peers = FakeGlossary {}
 with Process = FakeProcess.new()
-
-const good_file = "1\n00:00:01,000 --> 00:00:03,000\nHello.\n"
-
-fn with_tool(scene: fn()) {
-  scenarios.run(main, autostart: false, files: [("good.srt", good_file)], () => {
-    // Asking for a peer's address creates it, and a scene can't set its behavior until it exists.
-    _ = peer_address("glossary")
-    scene()
-  })
-}
-
-fn subcheck(arguments: Str) -> CommandResult {
-  run_command("--glossary {peer_address("glossary")} {arguments}")
-}
-
-fn start_subcheck(arguments: Str) -> HostProcess {
-  start_command("--glossary {peer_address("glossary")} {arguments}")
-}
-
-// Nothing listens at this address, so every cue is unchecked.
-fn subcheck_without_glossary(arguments: Str, attempts: Int = 1) -> CommandResult {
-  run_command("--glossary http://127.0.0.1:1 --attempts {attempts} {arguments}")
-}
-
-fn refusal(message: Str) -> CommandResult {
-  CommandResult { exit_code: 2, stderr: "subcheck: {message}\n" }
-}
 
 test "each language's file is read" {
   with_tool(() => {
@@ -184,23 +160,6 @@ test "overlaps and brief cues are reported" {
 fn cue_at(hours: Int, seconds: Int, text: Str) -> (cues.Time, cues.Time, Str) {
   start = ((hours * 60 + 15) * 60 + seconds) * 1000
   (cues.Time(start), cues.Time(start + 2000), text)
-}
-
-const no_answer =
-  "no answer from the glossary (not sent, because the connection failed: connection refused)"
-
-// Runs with no glossary, so every cue is unchecked. `expected` has each one's start and its faults.
-fn expect_unchecked(file: Str, expected: [(Str, Str)]) {
-  write_file("en.srt", file)
-  var report = ""
-  for index, (start, faults) in expected {
-    findings = if faults.is_empty() { "{no_answer}" } else { "{faults}; {no_answer}" }
-    report.add("en cue {index + 1} at {start} unchecked: {findings}\n")
-  }
-
-  report.add("en finished {expected.size} cues: 0 passed, 0 failed, {expected.size} unchecked\n")
-  expect subcheck_without_glossary("-l en 17 en.srt")
-    == CommandResult { exit_code: 3, stdout: report }
 }
 
 test "a wrong hour fails one cue, and not the rest of the film" {
@@ -765,10 +724,6 @@ test "Ctrl-C ends the whole run at once, with no summaries" {
 
 // ## Offering and accepting
 
-fn incomplete(report: [Str]) -> CommandResult {
-  CommandResult { exit_code: 3, stdout: lines(report) }
-}
-
 const french_overlap = `accept fr overlap 00:00:02,000 --> 00:00:06,000 "{\\an8}LONDRES\nen hiver" with 00:00:01,000 --> 00:00:03,500 "Où est-il ?"`
 const french_brevity = `accept fr brevity 00:00:07,000 --> 00:00:07,400 "<i>Dis \"non\" !</i>"`
 const french_speed = `accept fr speed 00:00:07,000 --> 00:00:07,400 "<i>Dis \"non\" !</i>"`
@@ -1257,10 +1212,6 @@ type Cancels = List<Cancel> where it.size <= 4
 fn admitted_at_cancel(language: Str, stderr: Str) -> Int? {
   reply = try stderr.lines().first_where(line => line.starts_with("subcheck: {language} admits"))
   (try reply.words().last()).to_int()
-}
-
-fn questions_about(language: Str) -> List<Text> {
-  Peers.asked.filter(asked => asked.language == language).map(asked => asked.text).sorted()
 }
 
 fn Run.start(self, choices: model.Choices) -> HostProcess {

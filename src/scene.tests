@@ -1,6 +1,15 @@
-// What the tests of the whole program share: a fake glossary, and ways to write files and reports.
-import server/scenarios { FakeResponse, PeerRequest, Peers }
+// What the scenes share. A scene is a test that runs the real main on a simulated machine.
+import server/scenarios {
+  CommandResult, FakeResponse, HostProcess, PeerRequest, Peers, peer_address, run_command,
+  start_command, write_file,
+}
 import ./cues
+import ./main
+
+// This lets the helpers read the fake's fields. Each file of scenes provides its own.
+with Peers = FakeGlossary {}
+
+// ## The glossary
 
 // A question that reached the glossary.
 pub data Asked { language: Text, text: Text, at: Moment }
@@ -33,6 +42,14 @@ fn delay_ms(text: Str) -> Int {
   if text.contains("silent") { 3_600_000 } else if text.contains("slow") { 1000 } else { 0 }
 }
 
+pub fn questions_about(language: Str) -> List<Text> {
+  Peers.asked.filter(asked => asked.language == language).map(asked => asked.text).sorted()
+}
+
+// ## Files
+
+pub const good_file = "1\n00:00:01,000 --> 00:00:03,000\nHello.\n"
+
 pub fn srt_file(all: [(cues.Time, cues.Time, Str)]) -> Text {
   var file = ""
   for index, (start, end, text) in all {
@@ -50,6 +67,32 @@ pub fn well_timed(texts: [Text]) -> Text {
   }))
 }
 
+// ## Running subcheck
+
+// Runs a scene on a machine that has subcheck, the glossary and good.srt.
+pub fn with_tool(scene: fn()) {
+  scenarios.run(main.main, autostart: false, files: [("good.srt", good_file)], () => {
+    // Asking for a peer's address creates it, and a scene can't set its behavior until it exists.
+    _ = peer_address("glossary")
+    scene()
+  })
+}
+
+pub fn subcheck(arguments: Str) -> CommandResult {
+  run_command("--glossary {peer_address("glossary")} {arguments}")
+}
+
+pub fn start_subcheck(arguments: Str) -> HostProcess {
+  start_command("--glossary {peer_address("glossary")} {arguments}")
+}
+
+// Nothing listens at this address, so every cue is unchecked.
+pub fn subcheck_without_glossary(arguments: Str, attempts: Int = 1) -> CommandResult {
+  run_command("--glossary http://127.0.0.1:1 --attempts {attempts} {arguments}")
+}
+
+// ## What it prints
+
 // The lines of the output that are about one language.
 pub fn report_on(language: Str, output: Str) -> List<Text> {
   output.lines()
@@ -58,3 +101,29 @@ pub fn report_on(language: Str, output: Str) -> List<Text> {
 }
 
 pub fn lines(all: [Str]) -> Text { all.join("\n") + "\n" }
+
+pub fn refusal(message: Str) -> CommandResult {
+  CommandResult { exit_code: 2, stderr: "subcheck: {message}\n" }
+}
+
+pub fn incomplete(report: [Str]) -> CommandResult {
+  CommandResult { exit_code: 3, stdout: lines(report) }
+}
+
+// What `subcheck_without_glossary` says of each cue that it asks about.
+pub const no_answer =
+  "no answer from the glossary (not sent, because the connection failed: connection refused)"
+
+// Runs with no glossary, so every cue is unchecked. `expected` has each one's start and its faults.
+pub fn expect_unchecked(file: Str, expected: [(Str, Str)]) {
+  write_file("en.srt", file)
+  var report = ""
+  for index, (start, faults) in expected {
+    findings = if faults.is_empty() { "{no_answer}" } else { "{faults}; {no_answer}" }
+    report.add("en cue {index + 1} at {start} unchecked: {findings}\n")
+  }
+
+  report.add("en finished {expected.size} cues: 0 passed, 0 failed, {expected.size} unchecked\n")
+  expect subcheck_without_glossary("-l en 17 en.srt")
+    == CommandResult { exit_code: 3, stdout: report }
+}
