@@ -1,9 +1,11 @@
-// These tests run the real main on a simulated machine.
+// What main reads and refuses before any check starts. The rest of a run is tested in src/scenes/.
 import server/scenarios { Peers, run_command, write_file }
 import ./scene { FakeGlossary, good_file, refusal, subcheck, well_timed, with_tool }
 
 with scenarios
 with Peers = FakeGlossary {}
+
+// ## Subtitle files
 
 test "each language's file is read" {
   with_tool(() => {
@@ -83,6 +85,8 @@ test "nothing is checked until every file has been read" {
     expect Peers.asked.is_empty()
   })
 }
+
+// ## Options
 
 test "a setting that is out of range is refused, and nothing is checked" {
   with_tool(() => {
