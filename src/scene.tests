@@ -87,8 +87,12 @@ pub fn start_subcheck(arguments: Str) -> HostProcess {
 }
 
 // Nothing listens at this address, so every cue is unchecked.
-pub fn subcheck_without_glossary(arguments: Str, attempts: Int = 1) -> CommandResult {
-  run_command("--glossary http://127.0.0.1:1 --attempts {attempts} {arguments}")
+pub fn subcheck_without_glossary(
+  arguments: Str,
+  attempts: Int = 1,
+  input: Str = "",
+) -> CommandResult {
+  run_command("--glossary http://127.0.0.1:1 --attempts {attempts} {arguments}", input: input)
 }
 
 // ## What it prints

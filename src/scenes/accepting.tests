@@ -273,6 +273,24 @@ test "each copy of a stale line is reported, for either cue of a pair, and the r
   })
 }
 
+test "a line isn't stale if only its fault is gone, or if its language is in another case" {
+  with_tool(() => {
+    write_file("en.srt", srt_file([(1000, 3000, "Hi")]))
+    hi = `00:00:01,000 --> 00:00:03,000 "Hi"`
+    write_file("ok.txt", lines([
+      "accept en speed {hi}",
+      "accept en overlap {hi} with {hi}",
+      `accept EN speed 00:00:04,000 --> 00:00:06,000 "Bye"`,
+      "accept en overlap {hi} with 00:00:02,000 --> 00:00:06,000 \"Bye\"",
+    ]))
+    expect subcheck_without_glossary("--accept ok.txt -l en 17 en.srt") == incomplete([
+      "en cue 1 at 00:00:01,000 unchecked: {no_answer}",
+      "en acceptance on line 4 matches no cue",
+      "en finished 1 cue: 0 passed, 0 accepted, 0 failed, 1 unchecked",
+    ])
+  })
+}
+
 test "a canceled summary counts accepted cues, and a cue that's left out isn't stale" {
   with_tool(() => {
     write_file("en.srt", well_timed(List.filled(5, "slow lazer")))

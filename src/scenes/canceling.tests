@@ -1,10 +1,15 @@
 // Canceling a language, other lines on standard input, and Ctrl-C.
 import json
-import server/scenarios { Peers, wait, write_file }
-import ../scene { FakeGlossary, lines, report_on, start_subcheck, well_timed, with_tool }
+import server/scenarios { CommandResult, Peers, wait, write_file }
+import ../scene {
+  FakeGlossary, lines, no_answer, report_on, srt_file, start_subcheck, subcheck_without_glossary,
+  well_timed, with_tool,
+}
 
 with scenarios
 with Peers = FakeGlossary {}
+
+// ## Canceling
 
 test "a canceled language finishes the cues in its pipeline, and the others carry on" {
   with_tool(() => {
@@ -55,6 +60,8 @@ test "a cancel that comes after the last cue was admitted changes nothing" {
     expect process.stdout() == "en finished 2 cues: 2 passed, 0 failed, 0 unchecked\n"
   })
 }
+
+// ## Lines that cancel nothing
 
 fn ignored(quoted: Str) -> Text {
   "subcheck: ignored {quoted} on standard input. The only command is: cancel CODE. In a shell's loop, add < /dev/null"
@@ -107,6 +114,24 @@ test "a mistyped command cancels nothing, and nor does the end of the input" {
     ])
   })
 }
+
+test "a cancel in the wrong case leaves a language to finish its retries" {
+  with_tool(() => {
+    write_file("en.srt", srt_file([(1000, 3000, "Hi"), (4000, 6000, "Bye")]))
+    run = subcheck_without_glossary("--calls 1 -l en 17 en.srt", attempts: 4, input: "cancel EN\n")
+    expect run == CommandResult {
+      exit_code: 3,
+      stdout: lines([
+        "en cue 1 at 00:00:01,000 unchecked: {no_answer}",
+        "en cue 2 at 00:00:04,000 unchecked: {no_answer}",
+        "en finished 2 cues: 0 passed, 0 failed, 2 unchecked",
+      ]),
+      stderr: "subcheck: EN isn't one of this run's languages\n",
+    }
+  })
+}
+
+// ## Ctrl-C
 
 test "Ctrl-C ends the whole run at once, with no summaries" {
   with_tool(() => {
