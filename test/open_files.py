@@ -1,63 +1,26 @@
 #!/usr/bin/env python3
 """Runs the built program, $PROGRAM, under real limits on open files, which no fake enforces."""
-import contextlib
-import json
 import os
 import re
 import resource
-import ssl
 import subprocess
 import sys
-import threading
 import time
-from http.server import BaseHTTPRequestHandler, ThreadingHTTPServer
 from pathlib import Path
 
 sys.dont_write_bytecode = True
-from support import trust_new_certificate, write_film
+from support import Glossary, command, film_in, trust_new_certificate, write_film
 
 # These are opened first, so that their numbers are below the program's limit.
 SPARE_FILES = [os.open(os.devnull, os.O_RDONLY) for _ in range(150)]
 
 
-class Handler(BaseHTTPRequestHandler):
-    """Approves a French cue in 50 ms, and stalls on any other until the caller hangs up."""
+def stall_all_but_french(call, language):
+    if language != "fr":
+        return call.stall()
 
-    protocol_version = "HTTP/1.1"
-    disable_nagle_algorithm = True
-
-    def handle(self):
-        with contextlib.suppress(OSError):
-            super().handle()
-
-    def do_POST(self):
-        question = json.loads(self.rfile.read(int(self.headers["content-length"])))
-        self.server.arrived.release()
-        if question["language"] != "fr":
-            self.close_connection = True
-            return self.rfile.read(1)
-
-        time.sleep(0.05)
-        self.wfile.write(b'HTTP/1.1 200 OK\r\ncontent-length: 17\r\n\r\n{"unapproved":[]}')
-
-
-class Glossary(ThreadingHTTPServer):
-    request_queue_size = 2048
-
-    def __init__(self, scheme):
-        super().__init__(("127.0.0.1", 0), Handler)
-        self.arrived = threading.Semaphore(0)
-        self.url = f"{scheme}://127.0.0.1:{self.server_port}"
-        if scheme == "https":
-            tls = ssl.SSLContext(ssl.PROTOCOL_TLS_SERVER)
-            tls.load_cert_chain("cert.pem", "key.pem")
-            self.socket = tls.wrap_socket(self.socket, server_side=True, do_handshake_on_connect=False)
-
-        threading.Thread(target=self.serve_forever, args=[0.05], daemon=True).start()
-
-    def __exit__(self, *_):
-        self.shutdown()
-        self.server_close()
+    time.sleep(0.05)
+    call.reply(200)
 
 
 def run(calls, languages, cues, limit, scheme="http", soft_limit=None, inherited=0):
@@ -66,28 +29,26 @@ def run(calls, languages, cues, limit, scheme="http", soft_limit=None, inherited
     Returns the message if the run is refused, and otherwise None.
     """
     write_film(cues)
-    with Glossary(scheme) as glossary:
-        command = [os.environ["PROGRAM"], "--glossary", glossary.url, "--timeout", "100s"]
-        command += ["--calls", str(calls)]
-        for language in [f"x{n}" for n in range(1, languages)] + ["fr"]:
-            command += ["-l", language, "17", "film.srt"]
+    codes = [f"x{n}" for n in range(1, languages)] + ["fr"]
 
+    # Hundreds of calls connect at once, and the glossary mustn't be what holds them back.
+    with Glossary(scheme, stall_all_but_french, backlog=2048) as glossary:
+        words = command(glossary.url, "--timeout", "100s", "--calls", str(calls), *film_in(codes))
         limits = f"ulimit -Sn {soft_limit or limit} && ulimit -Hn {limit}"
         process = subprocess.Popen(
-            ["sh", "-c", f'{limits} && exec "$@"', "sh", *command], pass_fds=SPARE_FILES[:inherited],
+            ["sh", "-c", f'{limits} && exec "$@"', "sh", *words], pass_fds=SPARE_FILES[:inherited],
             stdin=subprocess.DEVNULL, stdout=subprocess.PIPE, stderr=subprocess.PIPE, text=True,
         )
         try:
             line = process.stdout.readline()
             if line == "":
-                assert process.wait(60) == 2 and not glossary.arrived.acquire(timeout=0.1)
+                assert process.wait(60) == 2 and not glossary.gets_questions(1, timeout=0.1)
                 return process.stderr.read()
 
             assert line == f"fr finished {cues} cues: {cues} passed, 0 failed, 0 unchecked\n", line
 
             # The stalled languages got all of their connections too.
-            for _ in range(cues + (languages - 1) * min(calls, cues)):
-                assert glossary.arrived.acquire(timeout=60)
+            assert glossary.gets_questions(cues + (languages - 1) * min(calls, cues))
         finally:
             process.kill()
             process.wait()

@@ -25,6 +25,16 @@ def write_film(cue_count):
     Path("film.srt").write_text("\n".join(cues))
 
 
+def film_in(languages):
+    """The arguments that give film.srt as each language's file."""
+    return [word for language in languages for word in ("-l", language, "17", "film.srt")]
+
+
+def command(url, *arguments):
+    """The command that runs the built program, $PROGRAM, against the glossary at `url`."""
+    return [os.environ["PROGRAM"], "--glossary", url, *arguments]
+
+
 class Handler(BaseHTTPRequestHandler):
     protocol_version = "HTTP/1.1"
     disable_nagle_algorithm = True
@@ -35,7 +45,10 @@ class Handler(BaseHTTPRequestHandler):
 
     def do_POST(self):
         question = json.loads(self.rfile.read(int(self.headers["content-length"])))
-        self.server.asked.append(question["language"])
+        with self.server.arrival:
+            self.server.asked.append(question["language"])
+            self.server.arrival.notify_all()
+
         self.server.respond(self, question["language"])
 
     def reply(self, status):
@@ -52,13 +65,16 @@ class Handler(BaseHTTPRequestHandler):
 
 
 class Glossary(ThreadingHTTPServer):
-    """Calls `respond(call, language)` for each question, and pauses before each new connection."""
+    """Calls `respond(call, language)` for each question.
 
-    request_queue_size = 128
+    It pauses before it takes each new connection, and up to `backlog` of them can wait.
+    """
 
-    def __init__(self, scheme, respond, pause=0):
+    def __init__(self, scheme, respond, pause=0, backlog=128):
+        self.request_queue_size = backlog
         super().__init__(("127.0.0.1", 0), Handler)
-        self.respond, self.pause, self.asked = respond, pause, []
+        self.respond, self.pause = respond, pause
+        self.asked, self.arrival = [], threading.Condition()
         self.url = f"{scheme}://127.0.0.1:{self.server_port}"
         if scheme == "https":
             tls = ssl.SSLContext(ssl.PROTOCOL_TLS_SERVER)
@@ -75,8 +91,12 @@ class Glossary(ThreadingHTTPServer):
         self.shutdown()
         self.server_close()
 
+    def gets_questions(self, count, timeout=60):
+        """Waits until it has had that many in all. Returns false if they don't come in time."""
+        with self.arrival:
+            return self.arrival.wait_for(lambda: len(self.asked) >= count, timeout)
+
     def check(self, languages, *options):
-        """Starts the built program, $PROGRAM, with film.srt as each language's file."""
-        tracks = [word for language in languages for word in ("-l", language, "17", "film.srt")]
-        command = [os.environ["PROGRAM"], "--glossary", self.url, *options, *tracks]
-        return subprocess.Popen(command, stdin=subprocess.DEVNULL, stdout=subprocess.PIPE, text=True)
+        """Starts the program on film.srt, with its report in a pipe."""
+        words = command(self.url, *options, *film_in(languages))
+        return subprocess.Popen(words, stdin=subprocess.DEVNULL, stdout=subprocess.PIPE, text=True)
