@@ -9,17 +9,11 @@ from pathlib import Path
 
 sys.dont_write_bytecode = True
 sys.path.insert(0, str(Path(__file__).resolve().parent.parent / "test"))
-from support import Glossary, trust_new_certificate, write_film
-
-OTHERS = [f"x{n}" for n in range(29)]
+from support import CROWD, crowded_run, trust_new_certificate, write_film
 
 
 def test_whole_run(status):
-    def respond(call, language):
-        call.reply(200 if language == "fr" else status)
-
-    with Glossary("https", respond, pause=0.02) as glossary:
-        process = glossary.check([*OTHERS, "fr"])
+    with crowded_run(lambda call: call.reply(status)) as process:
         lines = process.communicate()[0].splitlines()
 
     findings = [line for line in lines if " finished " not in line]
@@ -27,7 +21,7 @@ def test_whole_run(status):
     assert all(line.endswith(f"no answer from the glossary (status {status})") for line in findings)
     assert {line for line in lines if " finished " in line} == {
         "fr finished 300 cues: 300 passed, 0 failed, 0 unchecked",
-        *(f"{language} finished 300 cues: 0 passed, 0 failed, 300 unchecked" for language in OTHERS),
+        *(f"{language} finished 300 cues: 0 passed, 0 failed, 300 unchecked" for language in CROWD),
     }
 
 

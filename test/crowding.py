@@ -1,24 +1,18 @@
 #!/usr/bin/env python3
-"""Runs French last of 30 languages, against an https glossary that takes a connection every 20 ms."""
+"""Checks that 29 languages whose calls go wrong can't crowd French out of a slow glossary."""
 import itertools
 import sys
 
 sys.dont_write_bytecode = True
-from support import Glossary, trust_new_certificate, write_film
-
-OTHERS = [f"x{n}" for n in range(29)]
+from support import crowded_run, trust_new_certificate, write_film
 
 
 def expect_french_to_pass(cues, go_wrong, *options):
     """It doesn't wait for the other languages, which take minutes. slow/crowding.py does."""
-    def respond(call, language):
-        call.reply(200) if language == "fr" else go_wrong(call)
-
     write_film(cues)
-    with Glossary("https", respond, pause=0.02) as glossary:
-        with glossary.check([*OTHERS, "fr"], *options) as process:
-            line = next((line for line in process.stdout if line.startswith("fr ")), None)
-            process.kill()
+    with crowded_run(go_wrong, *options) as process:
+        line = next((line for line in process.stdout if line.startswith("fr ")), None)
+        process.kill()
 
     assert line == f"fr finished {cues} cues: {cues} passed, 0 failed, 0 unchecked\n", line
 

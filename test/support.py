@@ -9,6 +9,9 @@ import time
 from http.server import BaseHTTPRequestHandler, ThreadingHTTPServer
 from pathlib import Path
 
+# The languages that go wrong in `crowded_run`.
+CROWD = [f"x{n}" for n in range(29)]
+
 
 def trust_new_certificate():
     command = """openssl req -x509 -newkey rsa:2048 -nodes -keyout key.pem -out cert.pem -subj /CN=test
@@ -100,3 +103,17 @@ class Glossary(ThreadingHTTPServer):
         """Starts the program on film.srt, with its report in a pipe."""
         words = command(self.url, *options, *film_in(languages))
         return subprocess.Popen(words, stdin=subprocess.DEVNULL, stdout=subprocess.PIPE, text=True)
+
+
+@contextlib.contextmanager
+def crowded_run(go_wrong, *options):
+    """Starts French last of 30 languages, by https to a glossary that takes a connection every 20 ms.
+
+    French is approved, and `go_wrong(call)` responds to the others.
+    """
+    def respond(call, language):
+        call.reply(200) if language == "fr" else go_wrong(call)
+
+    with Glossary("https", respond, pause=0.02) as glossary:
+        with glossary.check([*CROWD, "fr"], *options) as process:
+            yield process
