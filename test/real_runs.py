@@ -1,7 +1,6 @@
 #!/usr/bin/env python3
-"""Runs the built program, $PROGRAM, against the demo's glossary over real connections."""
+"""Runs the built program, $PROGRAM, over real connections. Each test starts its own glossary."""
 import contextlib
-import os
 import subprocess
 import sys
 import threading
@@ -10,52 +9,35 @@ from pathlib import Path
 DEMO = Path(__file__).resolve().parent.parent / "demo"
 sys.dont_write_bytecode = True
 sys.path.insert(0, str(DEMO))
-import glossary
-
-arrived = threading.Semaphore(0)
-may_answer = threading.Event()
-drop_callers = []
+import glossary as demo
+from support import Glossary, command, film_in, time_text, write_film
 
 
-class HoldingHandler(glossary.Handler):
-    """Holds each reply until the test lets it go, so that a cancel comes at a known point."""
-
-    def reply(self, status, value):
-        if self.path == "/stall/check":
-            return self.stall()
-        if self.path == "/drop/check":
-            return self.drop()
-        if self.path == "/approve/check":
-            return super().reply(200, {"unapproved": []})
-
-        arrived.release()
-        may_answer.wait(60)
-        super().reply(status, value)
-
-    def stall(self):
-        """Sends all but the last byte of an approval, and waits for the caller to hang up."""
-        body = b'{"unapproved": []}\n'
-        self.send_response(200)
-        self.send_header("content-length", str(len(body)))
-        self.end_headers()
-        self.wfile.write(body[:-1])
-        self.close_connection = True
-        with contextlib.suppress(ConnectionError):
-            self.rfile.read(1)
-
-    def drop(self):
-        """Approves the first call and keeps its connection, and hangs up on all the others."""
-        drop_callers.append(self.client_address)
-        if len(drop_callers) == 1:
-            return super().reply(200, {"unapproved": []})
-
-        self.close_connection = True
+@contextlib.contextmanager
+def demo_glossary():
+    """Serves demo/glossary.py, and gives its address."""
+    with demo.Server(("127.0.0.1", 0), demo.Handler) as server:
+        threading.Thread(target=server.serve_forever, args=[0.05], daemon=True).start()
+        try:
+            yield f"http://127.0.0.1:{server.server_port}"
+        finally:
+            server.shutdown()
 
 
-def start(*arguments, path="", timeout="60s"):
-    command = [os.environ["PROGRAM"], "--glossary", os.environ["URL"] + path, "--timeout", timeout]
-    pipe = subprocess.PIPE
-    return subprocess.Popen([*command, *arguments], stdin=pipe, stdout=pipe, stderr=pipe, text=True)
+def stall_before_last_byte(call, _language):
+    """What it sends is a whole approval, but one byte less than it promises."""
+    call.stall(b'HTTP/1.1 200 OK\r\ncontent-length: 18\r\n\r\n{"unapproved":[]}')
+
+
+def cue_text(n):
+    """Every hundredth has a term that the demo's glossary doesn't approve in English."""
+    return "A light house." if n % 100 == 0 else "Hello."
+
+
+def start(url, *arguments, timeout="60s"):
+    """Unlike `Glossary.check`, this takes any files, and lets a test type and read the errors."""
+    words, pipe = command(url, "--timeout", timeout, *arguments), subprocess.PIPE
+    return subprocess.Popen(words, stdin=pipe, stdout=pipe, stderr=pipe, text=True)
 
 
 def expect_reports(process, exit_code, expected):
@@ -66,85 +48,92 @@ def expect_reports(process, exit_code, expected):
     assert (process.returncode, errors) == (exit_code, ""), (process.returncode, errors)
 
 
-def time_text(seconds):
-    return f"{seconds // 3600:02}:{seconds // 60 % 60:02}:{seconds % 60:02},000"
-
-
-def write_film(name, cue_count):
-    """Cue n lasts from second n to the next. Every hundredth has a term that's wrong in English."""
-    with open(name, "w") as file:
-        for n in range(1, cue_count + 1):
-            text = "A light house." if n % 100 == 0 else "Hello."
-            file.write(f"{n}\n{time_text(n)} --> {time_text(n + 1)}\n{text}\n\n")
-
-
 def test_cancel():
-    write_film("short.srt", 50)
-    process = start("-l", "en", "17", "short.srt", "-l", "fr", "17", "short.srt")
-    for _ in range(8):  # Each language makes four calls at once.
-        assert arrived.acquire(timeout=60)
+    """The replies are held until French is canceled, so that the cancel comes at a known point."""
+    may_answer = threading.Event()
 
-    process.stdin.write("cancel fr\n")
-    process.stdin.flush()
-    reply = process.stderr.readline()
-    assert reply == "subcheck: fr admits no more cues, after 16\n", reply
+    def respond(call, _language):
+        may_answer.wait(60)
+        call.reply(200)
 
-    may_answer.set()
-    expect_reports(process, 3, [
-        "en finished 50 cues: 50 passed, 0 failed, 0 unchecked",
-        "fr canceled before cue 17 at 00:00:17,000, after 16 of 50 cues: "
-        "16 passed, 0 failed, 0 unchecked",
-    ])
+    write_film(50)
+    with Glossary("http", respond) as glossary:
+        process = start(glossary.url, *film_in(["en", "fr"]))
+        assert glossary.gets_questions(8)  # Each language makes four calls at once.
+
+        process.stdin.write("cancel fr\n")
+        process.stdin.flush()
+        reply = process.stderr.readline()
+        assert reply == "subcheck: fr admits no more cues, after 16\n", reply
+
+        may_answer.set()
+        expect_reports(process, 3, [
+            "en finished 50 cues: 50 passed, 0 failed, 0 unchecked",
+            "fr canceled before cue 17 at 00:00:17,000, after 16 of 50 cues: "
+            "16 passed, 0 failed, 0 unchecked",
+        ])
 
 
 def test_demo():
-    expect_reports(start("-l", "en", "17", DEMO / "en.srt", "-l", "fr", "18.5", DEMO / "fr.srt"), 1, [
-        'en cue 2 at 00:00:03,200 failed: overlaps cue 1; "light house" should be "lighthouse"',
-        "en cue 3 at 00:00:07,000 failed: too brief to see at 400 ms",
-        "en finished 4 cues: 2 passed, 2 failed, 0 unchecked",
-        'fr cue 1 at 00:00:01,000 failed: "e-mail" should be "courriel"',
-        "fr cue 4 at 00:00:08,000 failed: too fast at 19.5 characters a second (limit 18.5)",
-        "fr finished 4 cues: 2 passed, 2 failed, 0 unchecked",
-    ])
+    with demo_glossary() as url:
+        process = start(url, "-l", "en", "17", DEMO / "en.srt", "-l", "fr", "18.5", DEMO / "fr.srt")
+        expect_reports(process, 1, [
+            'en cue 2 at 00:00:03,200 failed: overlaps cue 1; "light house" should be "lighthouse"',
+            "en cue 3 at 00:00:07,000 failed: too brief to see at 400 ms",
+            "en finished 4 cues: 2 passed, 2 failed, 0 unchecked",
+            'fr cue 1 at 00:00:01,000 failed: "e-mail" should be "courriel"',
+            "fr cue 4 at 00:00:08,000 failed: too fast at 19.5 characters a second (limit 18.5)",
+            "fr finished 4 cues: 2 passed, 2 failed, 0 unchecked",
+        ])
 
 
 def test_stalled_reply():
-    write_film("one.srt", 1)
-    expect_reports(start("-l", "en", "17", "one.srt", path="/stall", timeout="2s"), 3, [
-        "en cue 1 at 00:00:01,000 unchecked: "
-        "no answer from the glossary (the reply didn't finish in time)",
-        "en finished 1 cue: 0 passed, 0 failed, 1 unchecked",
-    ])
+    write_film(1)
+    with Glossary("http", stall_before_last_byte) as glossary:
+        expect_reports(start(glossary.url, *film_in(["en"]), timeout="2s"), 3, [
+            "en cue 1 at 00:00:01,000 unchecked: "
+            "no answer from the glossary (the reply didn't finish in time)",
+            "en finished 1 cue: 0 passed, 0 failed, 1 unchecked",
+        ])
 
 
 def test_lost_call():
     """A call that's lost on a reused connection is sent once more, within the same attempt."""
-    write_film("two.srt", 2)
-    process = start("-l", "en", "17", "two.srt", "--calls", "1", "--attempts", "2", path="/drop")
-    output, _ = process.communicate(timeout=120)
+    callers = []
+
+    def answer_only_the_first(call, _language):
+        callers.append(call.client_address)
+        call.reply(200) if len(callers) == 1 else call.hang_up()
+
+    write_film(2)
+    with Glossary("http", answer_only_the_first) as glossary:
+        process = start(glossary.url, *film_in(["en"]), "--calls", "1", "--attempts", "2")
+        output, _ = process.communicate(timeout=120)
+
     assert output.endswith("en finished 2 cues: 1 passed, 0 failed, 1 unchecked\n"), output
 
     # Cue 2 is sent on cue 1's connection and again on a new one, and then has its second attempt.
-    assert len(drop_callers) == 4 and drop_callers[0] == drop_callers[1], drop_callers
+    assert len(callers) == 4 and callers[0] == callers[1], callers
 
 
 def test_long_film():
-    write_film("long.srt", 10_000)
+    write_film(10_000, text=cue_text)
     findings = [
         f'en cue {n} at {time_text(n)} failed: "light house" should be "lighthouse"'
         for n in range(100, 10_001, 100)
     ]
-    expect_reports(start("-l", "en", "17", "long.srt", "-l", "fr", "17", "long.srt"), 1, [
-        *findings,
-        "en finished 10000 cues: 9900 passed, 100 failed, 0 unchecked",
-        "fr finished 10000 cues: 10000 passed, 0 failed, 0 unchecked",
-    ])
+    with demo_glossary() as url:
+        expect_reports(start(url, *film_in(["en", "fr"])), 1, [
+            *findings,
+            "en finished 10000 cues: 9900 passed, 100 failed, 0 unchecked",
+            "fr finished 10000 cues: 10000 passed, 0 failed, 0 unchecked",
+        ])
 
 
 def test_give_up():
-    """With no --give-up, the stalled film would take days. The glossary doesn't know German."""
-    write_film("long.srt", 100_000)
-    write_film("short.srt", 50)
+    """With no --give-up, the stalled film would take days. The demo's glossary has no German."""
+    write_film(100_000, "long.srt", cue_text)
+    write_film(50, "short.srt", cue_text)
 
     def given_up(language, reason):
         """It makes one call at a time, so just the first two cues are asked about."""
@@ -155,14 +144,16 @@ def test_give_up():
         yield f"{language} finished 100000 cues: 0 passed, 0 failed, 100000 unchecked"
 
     options = ["--give-up", "2", "--calls", "1", "--attempts", "1"]
-    process = start(*options, "-l", "en", "17", "long.srt", path="/stall", timeout="2s")
-    expect_reports(process, 3, [*given_up("en", "the reply didn't finish in time")])
+    with Glossary("http", stall_before_last_byte) as glossary:
+        process = start(glossary.url, *options, "-l", "en", "17", "long.srt", timeout="2s")
+        expect_reports(process, 3, [*given_up("en", "the reply didn't finish in time")])
 
-    process = start(*options, "-l", "de", "17", "long.srt", "-l", "en", "17", "short.srt")
-    expect_reports(process, 3, [
-        *given_up("de", "status 404"),
-        "en finished 50 cues: 50 passed, 0 failed, 0 unchecked",
-    ])
+    with demo_glossary() as url:
+        process = start(url, *options, "-l", "de", "17", "long.srt", "-l", "en", "17", "short.srt")
+        expect_reports(process, 3, [
+            *given_up("de", "status 404"),
+            "en finished 50 cues: 50 passed, 0 failed, 0 unchecked",
+        ])
 
 
 def test_demo_accepted():
@@ -171,8 +162,10 @@ def test_demo_accepted():
         'accept fr term "e-mail" 00:00:01,000 --> 00:00:03,100 "Tu as reçu mon e-mail ?"',
         'accept fr speed 00:00:08,000 --> 00:00:10,000 "Parce que la lampe vient de s\'éteindre."',
     ]
-    process = start("--offer", *french)
-    output, _ = process.communicate(timeout=120)
+    with demo_glossary() as url:
+        process = start(url, "--offer", *french)
+        output, _ = process.communicate(timeout=120)
+
     assert process.returncode == 1 and output.splitlines() == [
         'fr cue 1 at 00:00:01,000 failed: "e-mail" should be "courriel"',
         offers[0],
@@ -182,28 +175,30 @@ def test_demo_accepted():
     ], output
 
     Path("ok.txt").write_text("\n".join(offers), encoding="utf-8")
-    expect_reports(start("--accept", "ok.txt", *french), 0, [
-        "fr finished 4 cues: 2 passed, 2 accepted, 0 failed, 0 unchecked",
-    ])
+    with demo_glossary() as url:
+        expect_reports(start(url, "--accept", "ok.txt", *french), 0, [
+            "fr finished 4 cues: 2 passed, 2 accepted, 0 failed, 0 unchecked",
+        ])
 
 
 def test_many_acceptances():
     """30 languages each accept 400 cues, have 100 more offered, and have 3,000 stale lines, which
     are more than a pipe holds. No language's lines may come between another's that go together."""
-    write_film("film.srt", 500)
+    write_film(500, text=cue_text)
     languages = [f"x{index}" for index in range(30)]
 
     def acceptance(language, n):
-        text = "A light house." if n % 100 == 0 else "Hello."
-        return f'accept {language} brevity {time_text(n)} --> {time_text(n + 1)} "{text}"\n'
+        return f'accept {language} brevity {time_text(n)} --> {time_text(n + 1)} "{cue_text(n)}"\n'
 
     with open("many.txt", "w") as file:
         for language in languages:
             file.writelines(acceptance(language, n) for n in range(101, 3501))
 
-    tracks = [word for language in languages for word in ("-l", language, "17", "film.srt")]
-    process = start("--offer", "--accept", "many.txt", "--min-duration", "2s", *tracks, path="/approve")
-    output, errors = process.communicate(timeout=120)
+    options = ["--offer", "--accept", "many.txt", "--min-duration", "2s"]
+    with Glossary("http", lambda call, _: call.reply(200)) as glossary:
+        process = start(glossary.url, *options, *film_in(languages))
+        output, errors = process.communicate(timeout=120)
+
     assert (process.returncode, errors) == (1, ""), (process.returncode, errors)
     assert output.count("\n") == 30 * (200 + 3000 + 1)
     for index, language in enumerate(languages):
@@ -217,9 +212,7 @@ def test_many_acceptances():
         assert ending in output, language
 
 
-server = glossary.Server(("127.0.0.1", int(os.environ["PORT"])), HoldingHandler)
-threading.Thread(target=server.serve_forever, daemon=True).start()
-test_cancel()  # This comes first, since it lets the glossary's replies go.
+test_cancel()
 test_demo()
 test_stalled_reply()
 test_lost_call()

@@ -1,4 +1,4 @@
-"""What the scripts that run their own glossary share."""
+"""What the scripts share: films, a glossary that responds as a test says, and ways to start a run."""
 import contextlib
 import json
 import os
@@ -20,12 +20,14 @@ def trust_new_certificate():
     os.environ["SSL_CERT_FILE"] = os.path.abspath("cert.pem")
 
 
-def write_film(cue_count):
-    def time_text(seconds):
-        return f"00:{seconds // 60:02}:{seconds % 60:02},000"
+def time_text(seconds):
+    return f"{seconds // 3600:02}:{seconds // 60 % 60:02}:{seconds % 60:02},000"
 
-    cues = (f"{n}\n{time_text(n)} --> {time_text(n + 1)}\nOui.\n" for n in range(1, cue_count + 1))
-    Path("film.srt").write_text("\n".join(cues))
+
+def write_film(cue_count, name="film.srt", text=lambda n: "Oui."):
+    """Cue n says `text(n)`, and lasts from second n to the next."""
+    cues = (f"{n}\n{time_text(n)} --> {time_text(n + 1)}\n{text(n)}\n" for n in range(1, cue_count + 1))
+    Path(name).write_text("\n".join(cues))
 
 
 def film_in(languages):
@@ -62,7 +64,9 @@ class Handler(BaseHTTPRequestHandler):
         self.wfile.write(last_words)
         self.close_connection = True
 
-    def stall(self):
+    def stall(self, first_words=b""):
+        """Sends no more than this, and waits for the caller to hang up."""
+        self.wfile.write(first_words)
         self.close_connection = True
         self.rfile.read(1)
 
