@@ -31,10 +31,12 @@ fn Accepted.has_overlap(self, cue: Cue, other: Cue) -> Bool {
 pub fn Accepted.hide(self, checked: Checked, file: [Cue]) -> Checked {
   // Nothing is hidden but the faults that a line accepts, and none is added.
   claim result.cue == checked.cue and result.timing.starts_before == checked.timing.starts_before
-  claim result.timing.is_too_brief
-    == (checked.timing.is_too_brief
-      and (checked.cue.span.end < checked.cue.span.start
-        or not is_given(@lines, checked.cue, :brevity)))
+  claim if checked.timing.length == :too_brief and is_given(@lines, checked.cue, :brevity) {
+    result.timing.length is none
+  } else {
+    result.timing.length == checked.timing.length
+  }
+
   claim if checked.reading is some(:too_fast(too_fast))
       and too_fast.speed is not none
       and is_given(@lines, checked.cue, :speed) {
@@ -80,7 +82,7 @@ pub fn Accepted.hide(self, checked: Checked, file: [Cue]) -> Checked {
     shown.timing.overlaps = @unaccepted_overlap(cue, file[..nearest])
   }
 
-  if checked.is_too_brief_to_see() and @has(cue, :brevity) { shown.timing.is_too_brief = false }
+  if checked.timing.length == :too_brief and @has(cue, :brevity) { shown.timing.length = none }
   if checked.is_too_fast_at_a_speed() and @has(cue, :speed) { shown.reading = none }
   if checked.wording is :answered(unapproved) {
     shown.wording = :answered(unapproved.filter(term => not @has(cue, :term(term.term))))

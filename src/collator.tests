@@ -5,7 +5,7 @@ import ./timing
 fn checked_cue(number: Size) -> Checked {
   Checked {
     cue: Cue { number, span: Span { start: 0, end: 1000 }, text: "", written: "" },
-    timing: timing.Findings { starts_before: none, overlaps: none, is_too_brief: false },
+    timing: timing.Findings { starts_before: none, overlaps: none, length: none },
     reading: none,
     wording: :answered([]),
   }

@@ -22,7 +22,7 @@ pub fn Checked.verdict(self) -> Verdict {
   claim (result is :passed | :accepted)
     == (@timing.starts_before is none
       and @timing.overlaps is none
-      and not @timing.is_too_brief
+      and @timing.length is none
       and @reading is none
       and @wording is :answered(terms)
       and terms.is_empty())
@@ -31,7 +31,7 @@ pub fn Checked.verdict(self) -> Verdict {
 
   :answered(unapproved) = @wording else return :unchecked
   is_mistimed =
-    @timing.starts_before is not none or @timing.overlaps is not none or @timing.is_too_brief
+    @timing.starts_before is not none or @timing.overlaps is not none or @timing.length is not none
   if is_mistimed or @reading is not none or not unapproved.is_empty() { return :failed }
   if @has_accepted_fault { :accepted } else { :passed }
 }
@@ -69,7 +69,10 @@ fn Checked.findings(self) -> List<Text> {
   // Each fault is listed, whatever others the cue has. A start that's out of order comes first.
   claim if @timing.starts_before is some(number) { result.first() == "starts before cue {number}" }
   claim if @timing.overlaps is some(number) { result.has("overlaps cue {number}") }
-  claim if @timing.is_too_brief { result.has(brevity_text(@cue.span.end - @cue.span.start)) }
+  claim if @timing.length is some(fault) {
+    result.has(length_text(fault, @cue.span.end - @cue.span.start))
+  }
+
   claim if @reading is some(fault) { result.has(reading_text(fault)) }
   claim match @wording {
     :answered(unapproved) => every term in unapproved { result.has(term_text(term)) }
@@ -82,7 +85,7 @@ fn Checked.findings(self) -> List<Text> {
     == [
       @timing.starts_before is not none,
       @timing.overlaps is not none,
-      @timing.is_too_brief,
+      @timing.length is not none,
       @reading is not none,
     ].count(is_fault => is_fault)
       + if @wording is :answered(unapproved) { unapproved.size } else { 1 }
@@ -91,7 +94,7 @@ fn Checked.findings(self) -> List<Text> {
   var findings = List<Text>()
   if @timing.starts_before is some(number) { findings.push("starts before cue {number}") }
   if @timing.overlaps is some(number) { findings.push("overlaps cue {number}") }
-  if @timing.is_too_brief { findings.push(brevity_text(@cue.span.length())) }
+  if @timing.length is some(fault) { findings.push(length_text(fault, @cue.span.length())) }
   if @reading is some(fault) { findings.push(reading_text(fault)) }
   match @wording {
     :answered(unapproved) => for term in unapproved { findings.push(term_text(term)) }
@@ -102,8 +105,11 @@ fn Checked.findings(self) -> List<Text> {
   findings
 }
 
-fn brevity_text(length: Int) -> Text {
-  if length < 0 { "ends before it starts" } else { "too brief to see at {length} ms" }
+fn length_text(fault: timing.LengthFault, length_ms: Int) -> Text {
+  match fault {
+    :too_brief => "too brief to see at {length_ms} ms"
+    :ends_before_start => "ends before it starts"
+  }
 }
 
 fn reading_text(fault: speed.Fault) -> Text {
@@ -136,7 +142,7 @@ pub fn Checked.offers(self, file: [Cue]) -> List<Acceptance> {
 
   var faults = List<acceptance.Fault>()
   if @timing.overlaps is some(number) { faults.push(:overlap(file[number - 1].identity())) }
-  if @is_too_brief_to_see() { faults.push(:brevity) }
+  if @timing.length == :too_brief { faults.push(:brevity) }
   if @is_too_fast_at_a_speed() { faults.push(:speed) }
   if @wording is :answered(unapproved) {
     for term in unapproved { faults.push(:term(term.term)) }
@@ -151,17 +157,13 @@ spec fn Checked.has_fault(self, fault: acceptance.Fault, file: [Cue]) -> Bool {
       and file.get(number - 1) is some(earlier)
       and other.span == earlier.span
       and other.written == earlier.written
-    :brevity => @timing.is_too_brief and @cue.span.start <= @cue.span.end
+    :brevity => @timing.length == :too_brief
     :speed => @reading is some(:too_fast(too_fast)) and too_fast.speed is not none
     :term(text) => @wording is :answered(terms) and any term in terms { term.term == text }
   }
 }
 
-// These leave out "ends before it starts" and "no time to read it", which can't be accepted.
-pub fn Checked.is_too_brief_to_see(self) -> Bool {
-  @timing.is_too_brief and @cue.span.length() >= 0
-}
-
+// This leaves out "no time to read it", which can't be accepted.
 pub fn Checked.is_too_fast_at_a_speed(self) -> Bool {
   @reading is some(:too_fast(too_fast)) and too_fast.speed is not none
 }

@@ -9,7 +9,7 @@ fn faulty_cue(take wording: glossary.Answer) -> Checked {
       text: "Hi",
       written: "Hi",
     },
-    timing: timing.Findings { starts_before: 1203, overlaps: 1201, is_too_brief: true },
+    timing: timing.Findings { starts_before: 1203, overlaps: 1201, length: :too_brief },
     reading: :too_fast(speed.TooFast { speed: 20, limit: 17.5 }),
     wording,
   }

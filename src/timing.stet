@@ -1,10 +1,13 @@
 // The timing check, which catches cues out of order, overlaps and cues too brief to see.
 import ./cues { Span, Time }
 
+// The ways that a cue can fall short of the minimum duration. Only the first can be accepted.
+pub type LengthFault = too_brief | ends_before_start
+
 pub data Findings {
   starts_before: Size?,  // The number of the cue just before it, if that one starts later.
   overlaps: Size?,       // The number of the nearest earlier cue that it overlaps.
-  is_too_brief: Bool,
+  length: LengthFault?,
 }
 
 // The cues of one language that have been checked so far, in the file's order.
@@ -20,7 +23,8 @@ pub fn Timeline.new() -> Timeline {
 // Checks the next cue against all the earlier ones, since a long cue can overlap several.
 pub fn Timeline.check(edit self, span: Span, min_duration: Duration) -> Findings {
   claim @spans == old @spans + [span]
-  claim result.is_too_brief == (Duration.from_ms(span.end - span.start) < min_duration)
+  claim (result.length is not none) == (Duration.from_ms(span.end - span.start) < min_duration)
+  claim if result.length is some(fault) { (fault is :ends_before_start) == (span.end < span.start) }
 
   // Its start is compared with that of the cue just before it, and with no other.
   claim (result.starts_before is not none)
@@ -68,8 +72,13 @@ pub fn Timeline.check(edit self, span: Span, min_duration: Duration) -> Findings
   Findings {
     starts_before,
     overlaps: overlapped.map(index => Size(index + 1)),
-    is_too_brief: Duration.from_ms(span.length()) < min_duration,
+    length: length_fault(span, min_duration),
   }
+}
+
+fn length_fault(span: Span, min_duration: Duration) -> LengthFault? {
+  if Duration.from_ms(span.length()) >= min_duration { return none }
+  if span.length() < 0 { :ends_before_start } else { :too_brief }
 }
 
 spec fn are_in_order(spans: [Span]) -> Bool {

@@ -19,11 +19,13 @@ test "a cue with a mistyped hour doesn't spoil the ones after it" {
   expect overlaps([(3_600_000, 3_601_000), (1000, 2000), (1500, 2500)]) == [none, none, 2]
 }
 
-test "a cue that's never on screen is too brief, and overlaps nothing" {
-  never_shown = Findings { starts_before: none, overlaps: none, is_too_brief: true }
-  expect check_all([(0, 9000), (5000, 5000), (6000, 2000)])[1..] == [never_shown, never_shown]
+test "a cue that's never on screen has a fault in its length, and overlaps nothing" {
+  expect check_all([(0, 9000), (5000, 5000), (6000, 2000)])[1..] == [
+    Findings { starts_before: none, overlaps: none, length: :too_brief },
+    Findings { starts_before: none, overlaps: none, length: :ends_before_start },
+  ]
 }
 
 test "a cue of exactly the shortest duration is long enough" {
-  expect check_all([(0, 833), (1000, 1832)]).map(found => found.is_too_brief) == [false, true]
+  expect check_all([(0, 833), (1000, 1832)]).map(found => found.length) == [none, :too_brief]
 }
