@@ -37,9 +37,7 @@ pub fn Accepted.hide(self, checked: Checked, file: [Cue]) -> Checked {
     result.timing.length == checked.timing.length
   }
 
-  claim if checked.reading is some(:too_fast(too_fast))
-      and too_fast.speed is not none
-      and is_given(@lines, checked.cue, :speed) {
+  claim if checked.reading is some(:too_fast(_)) and is_given(@lines, checked.cue, :speed) {
     result.reading is none
   } else {
     result.reading == checked.reading
@@ -83,7 +81,7 @@ pub fn Accepted.hide(self, checked: Checked, file: [Cue]) -> Checked {
   }
 
   if checked.timing.length == :too_brief and @has(cue, :brevity) { shown.timing.length = none }
-  if checked.is_too_fast_at_a_speed() and @has(cue, :speed) { shown.reading = none }
+  if checked.reading is some(:too_fast(_)) and @has(cue, :speed) { shown.reading = none }
   if checked.wording is :answered(unapproved) {
     shown.wording = :answered(unapproved.filter(term => not @has(cue, :term(term.term))))
   }

@@ -113,9 +113,11 @@ fn length_text(fault: timing.LengthFault, length_ms: Int) -> Text {
 }
 
 fn reading_text(fault: speed.Fault) -> Text {
-  :too_fast(too_fast) = fault else return "has no text"
-  needed = too_fast.speed else return "no time to read it"
-  "too fast at {needed} characters a second (limit {too_fast.limit})"
+  match fault {
+    :no_text => "has no text"
+    :no_time => "no time to read it"
+    :too_fast(found) => "too fast at {found.speed} characters a second (limit {found.limit})"
+  }
 }
 
 fn term_text(term: glossary.Term) -> Text {
@@ -143,7 +145,7 @@ pub fn Checked.offers(self, file: [Cue]) -> List<Acceptance> {
   var faults = List<acceptance.Fault>()
   if @timing.overlaps is some(number) { faults.push(:overlap(file[number - 1].identity())) }
   if @timing.length == :too_brief { faults.push(:brevity) }
-  if @is_too_fast_at_a_speed() { faults.push(:speed) }
+  if @reading is some(:too_fast(_)) { faults.push(:speed) }
   if @wording is :answered(unapproved) {
     for term in unapproved { faults.push(:term(term.term)) }
   }
@@ -158,14 +160,9 @@ spec fn Checked.has_fault(self, fault: acceptance.Fault, file: [Cue]) -> Bool {
       and other.span == earlier.span
       and other.written == earlier.written
     :brevity => @timing.length == :too_brief
-    :speed => @reading is some(:too_fast(too_fast)) and too_fast.speed is not none
+    :speed => @reading is some(:too_fast(_))
     :term(text) => @wording is :answered(terms) and any term in terms { term.term == text }
   }
-}
-
-// This leaves out "no time to read it", which can't be accepted.
-pub fn Checked.is_too_fast_at_a_speed(self) -> Bool {
-  @reading is some(:too_fast(too_fast)) and too_fast.speed is not none
 }
 
 // Returns the cue's line and any offers, as one text so that no other language can come between.

@@ -7,12 +7,10 @@ import ./cues { Cue }
 pub type Speed = Decimal(1)
 pub type Limit = Speed where it > 0, "needs a reading speed of more than 0"
 
-pub data TooFast {
-  speed: Speed?,  // It's none if the cue has no time on screen.
-  limit: Limit,
-}
+pub data TooFast { speed: Speed, limit: Limit }
 
-pub type Fault = no_text | too_fast(TooFast)
+// Only `too_fast` can be accepted. A cue with `no_time` has text, but is never on screen.
+pub type Fault = no_text | no_time | too_fast(TooFast)
 
 pub fn check(cue: Cue, limit: Limit) -> Fault? {
   spec tenths = character_count(cue.text) * 10
@@ -21,15 +19,13 @@ pub fn check(cue: Cue, limit: Limit) -> Fault? {
   // A cue passes just when it has text, and that can be read in this cue's time, at this limit.
   claim (result is none) == (tenths > 0 and tenths * 1000 <= limit.units * length_ms)
   claim (result == :no_text) == (tenths == 0)
+  claim (result == :no_time) == (tenths > 0 and length_ms <= 0)
 
-  // The editor is shown that limit, and the least that would let the cue pass, if any would.
-  claim if result is some(:too_fast(too_fast)) {
-    too_fast.limit == limit
-      and if too_fast.speed is some(speed) {
-        length_ms > 0 and (speed.units - 1) * length_ms < tenths * 1000 <= speed.units * length_ms
-      } else {
-        length_ms <= 0
-      }
+  // The editor is shown that limit, and the least that would let the cue pass.
+  claim if result is some(:too_fast(TooFast { speed, limit: shown_limit })) {
+    shown_limit == limit
+      and length_ms > 0
+      and (speed.units - 1) * length_ms < tenths * 1000 <= speed.units * length_ms
   }
 
   compare(character_count(cue.text), cue.span.length(), limit)
@@ -63,10 +59,10 @@ fn compare(characters: Size, length_ms: Int, limit: Limit) -> Fault? {
   claim (result is none) == (characters > 0 and characters * 10 * 1000 <= limit.units * length_ms)
 
   // The editor is never shown a speed that looks as if it were allowed.
-  claim if result is some(:too_fast(too_fast)) and too_fast.speed is some(speed) { speed > limit }
+  claim if result is some(:too_fast(too_fast)) { too_fast.speed > limit }
 
   if characters == 0 { return :no_text }
-  if length_ms <= 0 { return :too_fast(TooFast { speed: none, limit }) }
+  if length_ms <= 0 { return :no_time }
 
   speed = Speed.units((characters * 10 * 1000).ceil_div(length_ms))
   if speed > limit { :too_fast(TooFast { speed, limit }) } else { none }

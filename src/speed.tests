@@ -93,8 +93,8 @@ test compare {
   34, 1999, 17   => :too_fast(TooFast { speed: 17.1, limit: 17 })
   35, 2000, 17.5 => none
   36, 2000, 17.5 => :too_fast(TooFast { speed: 18, limit: 17.5 })
-  1, 0, 17       => :too_fast(TooFast { speed: none, limit: 17 })
-  1, -5, 17      => :too_fast(TooFast { speed: none, limit: 17 })
+  1, 0, 17       => :no_time
+  1, -5, 17      => :no_time
   0, -5, 17      => :no_text
   0, 2000, 17    => :no_text
 }
