@@ -5,6 +5,7 @@ import json
 import scan { Scanner }
 import unicode
 import ./cues { Identity, Language, Span, Time }
+import ./quoting { quote }
 import ./srt
 
 // The faults that can be accepted. An overlap holds the other cue.
@@ -26,20 +27,6 @@ pub fn Acceptance.line(self, language: Str) -> Text {
 
 fn cue_text(cue: Identity) -> Text {
   "{cues.time_text(cue.span.start)} --> {cues.time_text(cue.span.end)} {quote(cue.written)}"
-}
-
-// JSON leaves some characters as they are that are unsafe to print, such as direction marks.
-pub fn quote(text: Str) -> Text {
-  var quoted = ""
-  for c in json.quote(text).chars {
-    if c.is_unsafe_to_print() {
-      for unit in "{c}".to_utf16() { quoted.add("\\u{Int(unit).hex(4)}") }
-    } else {
-      quoted.push_char(c)
-    }
-  }
-
-  quoted
 }
 
 // ## Reading

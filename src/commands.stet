@@ -1,8 +1,8 @@
 // The editor's commands, which come on standard input while the checks run.
 import io
 import tasks
-import ./acceptance
 import ./gates { Gates }
+import ./quoting
 
 // Runs `work`, and obeys commands until it's done.
 pub fn obey_during<R: Owned, E>(work: fn() -> R fails E) -> R fails E {
@@ -27,7 +27,7 @@ fn obey(command: Str) {
 // This doesn't use Log, which would cut a long line short.
 fn ignore(line: Str) {
   io.print_error(
-    "subcheck: ignored {acceptance.quote(line)} on standard input. "
+    "subcheck: ignored {quoting.quote(line)} on standard input. "
       + "The only command is: cancel CODE. In a shell's loop, add < /dev/null"
   )
 }
