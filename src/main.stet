@@ -10,14 +10,14 @@ import settings
 import system
 import tasks
 import tls { Tls }
-import ./acceptance
-import ./accepted { Accepted }
+import ./accept_format
 import ./breaker
 import ./commands
 import ./connections { FirstInLine }
 import ./cues { Cue, Language }
 import ./gates { AllGates, Gates }
 import ./glossary
+import ./hiding { Accepted }
 import ./open_files
 import ./pipeline
 import ./report
@@ -70,17 +70,17 @@ fn read_cues(file: cli.File) -> List<Cue> {
   }
 }
 
-fn read_acceptances(file: cli.File) -> List<acceptance.Line> {
+fn read_acceptances(file: cli.File) -> List<accept_format.Line> {
   claim if succeeds {
     last io.read_text(path, _) returned text
       and path == file.path()
-      and last acceptance.parse(parsed) returned lines
+      and last accept_format.parse(parsed) returned lines
       and parsed == text
       and result == lines
   }
 
   text = io.read_text(file.path()) catch e { fail Failure.bad_input(e.unquoted()) }
-  acceptance.parse(text) catch e {
+  accept_format.parse(text) catch e {
     fail Failure.bad_input(
       "{file.text()}:{e.line_number}: expected an acceptance, as --offer prints it"
     )

@@ -11,12 +11,12 @@
 import io
 import queue { Queue, Request, Response }
 import tasks
-import ./accepted { Accepted }
 import ./breaker { Breaker }
 import ./collator { Collator }
 import ./cues { Cue }
 import ./gates { Gates }
 import ./glossary { Answer, Glossary }
+import ./hiding { Accepted }
 import ./report { Checked, Tally }
 import ./speed
 import ./timing

@@ -1,7 +1,7 @@
 // What the editor is told: a line for each cue that's failed or unchecked, and a summary of each
 // language.
 import printf
-import ./acceptance { Acceptance }
+import ./accept_format { Acceptance }
 import ./cues { Cue }
 import ./glossary
 import ./speed
@@ -136,13 +136,13 @@ pub fn Checked.offers(self, file: [Cue]) -> List<Acceptance> {
   }
 
   // No such fault is left out.
-  claim every fault: acceptance.Fault {
+  claim every fault: accept_format.Fault {
     if @has_fault(fault, file) {
       any offer in result { offer.fault == fault }
     }
   }
 
-  var faults = List<acceptance.Fault>()
+  var faults = List<accept_format.Fault>()
   if @timing.overlaps is some(number) { faults.push(:overlap(file[number - 1].identity())) }
   if @timing.length == :too_brief { faults.push(:brevity) }
   if @reading is some(:too_fast(_)) { faults.push(:speed) }
@@ -153,7 +153,7 @@ pub fn Checked.offers(self, file: [Cue]) -> List<Acceptance> {
   faults.map(fault => Acceptance { cue: @cue.identity(), fault })
 }
 
-spec fn Checked.has_fault(self, fault: acceptance.Fault, file: [Cue]) -> Bool {
+spec fn Checked.has_fault(self, fault: accept_format.Fault, file: [Cue]) -> Bool {
   match fault {
     :overlap(other) => @timing.overlaps is some(number)
       and file.get(number - 1) is some(earlier)

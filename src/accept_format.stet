@@ -1,3 +1,5 @@
+// Writes the lines that --offer prints, and reads them back from the --accept file.
+//
 // An acceptance is the editor's word that one fault on one cue is deliberate. It's a line such as:
 //
 //     accept en speed 00:00:02,000 --> 00:00:06,000 "{\\an8}LONDON\n1984"

@@ -1,6 +1,6 @@
-// What the editor has accepted in one language. The checks know nothing of it and find every fault,
-// and this is the only place where one is hidden afterward.
-import ./acceptance { Acceptance, Fault, Line }
+// Hides the faults that the editor has accepted in one language. The checks know nothing of those
+// and find every fault, and this is the only place where one is hidden afterward.
+import ./accept_format { Acceptance, Fault, Line }
 import ./cues { Cue, Identity }
 import ./report { Checked }
 
