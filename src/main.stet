@@ -59,14 +59,16 @@ fn read_cues(file: cli.File) -> List<Cue> {
     last io.read(path, _) returned bytes
       and path == file.path()
       and last srt.parse(parsed) returned cues
-      and bytes.utf8() == parsed
+      and parsed == bytes
       and result == cues
   }
 
   bytes = io.read(file.path()) catch e { fail Failure.bad_input(e.unquoted()) }
-  text = srt.decode(bytes) else fail Failure.bad_input(io.error(file.path(), :not_utf8).unquoted())
-  srt.parse(text) catch e {
-    fail Failure.bad_input("{file.text()}:{e.line_number}: {e.problem.message}")
+  srt.parse(bytes) catch e {
+    fail Failure.bad_input(match e {
+      srt.NotUtf8(_) => io.error(file.path(), :not_utf8).unquoted()
+      srt.Invalid(invalid) => "{file.text()}:{invalid.line_number}: {invalid.problem.message}"
+    })
   }
 }
 

@@ -12,6 +12,7 @@ pub table Problem | message: Str {
 }
 
 pub data Invalid { line_number: Int, problem: Problem }
+pub data NotUtf8 {}
 
 const tag_names: List<Text> = ["b", "i", "s", "u", "font"]
 
@@ -28,27 +29,21 @@ const setting_keywords: List<Text> = [
 const time_separators = ascii_set(":,.")
 const short_arrows: List<Text> = ["->", "- >", "=>", "–>", "—>", "→"]
 
-// Returns none if the file isn't UTF-8. But zero bytes may have cut a character in two, and then
-// they're what's wrong, so the text ends with the first of them for `parse` to refuse.
-pub fn decode(file: [u8]) -> Text? {
-  claim if file.utf8() is some(whole) { result == whole }
-  claim if result is some(text) { file.utf8() is not none or text.has(0) }
-
-  if file.utf8() is some(whole) { return whole }
-
-  (start, some(_)) = file.cut(0) else return none
-  "{try start.trim_partial_char().utf8()}\u{0}"
-}
-
-pub fn parse(file: Str) -> List<Cue> {
-  claim succeeds == (not file.has(0) and is_well_formed(trimmed_lines(file)))
-  claim if succeeds { are_cues_of(result, trimmed_lines(file)) }
-
-  if file.find(0) is some(at) {
-    fail Invalid { line_number: file[..at].count("\n") + 1, problem: :zero_byte }
+pub fn parse(file: [u8]) -> List<Cue> {
+  claim succeeds
+    == (not file.has(0) and file.utf8() is some(text) and is_well_formed(trimmed_lines(text)))
+  claim if succeeds {
+    file.utf8() is some(text) and are_cues_of(result, trimmed_lines(text))
   }
 
-  parse_lines(trimmed_lines(file))
+  // Zeros may have cut a character in two, and then they're what's wrong. They aren't if the file
+  // had already stopped being UTF-8, as one in UTF-16 has.
+  if file.find(0) is some(at) and file[..at].trim_partial_char().utf8() is some(start) {
+    fail Invalid { line_number: start.count("\n") + 1, problem: :zero_byte }
+  }
+
+  text = file.utf8() else fail NotUtf8 {}
+  parse_lines(trimmed_lines(text))
 }
 
 fn trimmed_lines(file: Str) -> List<Str> { file.lines().map(line => unicode.trim(line)) }
