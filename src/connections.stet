@@ -16,19 +16,23 @@ const max_opening = 16
 
 // ## Taking turns
 
-// The connections that are being opened, by all languages together.
-type Backlog {
+// The connections that all languages together are opening, and the calls that are waiting to.
+pub type Backlog {
   size: Size = 0,
   moved_at: MonotonicTime? = none,  // When one last got through, or the first of these began.
+  first_in_line: Semaphore,         // Only its holder watches `size`, so turns come in order.
 }
 
-shared port Opening = Backlog { add, remove, time_to_wait }
-default Opening = Backlog {}
-
-// Only the first in line watches the backlog, so turns come in order.
-pub shared port FirstInLine = Semaphore
+// This can't have a default, since a Semaphore can only be made while the program runs.
+pub shared port Opening = Backlog { add, remove, time_to_wait, line_up }
 
 const shortened = tasks.Notify.new()
+
+pub fn Backlog.new() -> Backlog { Backlog { first_in_line: Semaphore.new(1) } }
+
+fn Backlog.line_up(edit self, request: semaphore.Request) -> semaphore.Response {
+  @first_in_line.handle(request)
+}
 
 fn Backlog.add(edit self, now: MonotonicTime) {
   if @size == 0 { @moved_at = now }
@@ -41,22 +45,30 @@ fn Backlog.remove(edit self, got_through: Bool, now: MonotonicTime) {
   shortened.wake_all()
 }
 
-// Returns none if another connection may be opened now.
+// Returns none if another connection may be opened now, because there's room or because the backlog
+// hasn't moved for as long as `patience`.
 fn Backlog.time_to_wait(self, patience: Duration, now: MonotonicTime) -> Duration? {
   if @size < max_opening { return none }
 
-  // If the glossary takes no connections at all, waiting would only put off --give-up.
   left = patience - (now - try @moved_at)
   if left > 0s { left } else { none }
 }
 
 // Call this just before a call that's likely to need a new connection. `timeout` is the call's.
 pub fn wait_for_turn(timeout: Duration) {
-  semaphore.with_permit(FirstInLine, () => {
-    while tasks.may_wait() and Opening.time_to_wait(timeout / 4, Clock.monotonic()) is some(left) {
-      _ = shortened.wait(left)
-    }
-  }) catch _ {}  // The whole run is ending, so the call won't be sent either.
+  // If the glossary takes no connections at all, each stays in the backlog for a whole timeout, and
+  // waiting for those would only put off --give-up. A quarter of that adds little to a call, and by
+  // default is still five times the 100 ms that `max_opening` allows a slow glossary.
+  patience = timeout / 4
+
+  semaphore.with_permit_from(
+    request => Opening.line_up(request),
+    () => {
+      while tasks.may_wait() and Opening.time_to_wait(patience, Clock.monotonic()) is some(left) {
+        _ = shortened.wait(left)
+      }
+    },
+  ) catch _ {}  // The whole run is ending, so the call won't be sent either.
 }
 
 // ## Counting

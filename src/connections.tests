@@ -1,4 +1,4 @@
-with FirstInLine = Semaphore.new(1)
+with Opening = Backlog.new()
 
 // Each of `count` tasks waits for its turn, and then opens a connection that ends after
 // `time_for(index)`. Returns when each had its turn.

@@ -1,7 +1,6 @@
-import semaphore { Semaphore }
-import ./connections { FirstInLine }
+import ./connections { Opening }
 
-with FirstInLine = Semaphore.new(1)
+with Opening = connections.Backlog.new()
 
 const approval = `{"unapproved":[]}`
 

@@ -5,7 +5,6 @@ import cli
 import client
 import io
 import net { Net }
-import semaphore { Semaphore }
 import settings
 import system
 import tasks
@@ -13,7 +12,7 @@ import tls { Tls }
 import ./accept_format
 import ./breaker
 import ./commands
-import ./connections { FirstInLine }
+import ./connections { Opening }
 import ./cues { Cue, Language }
 import ./gates { AllGates, Gates }
 import ./glossary
@@ -204,11 +203,13 @@ pub fn main() -> u8 {
     return cli.report(cli.invalid("subcheck", "--accept can only be given once"))
   }
 
-  // The pool is quiet because the report says why a cue is unchecked.
-  with Net = connections.CountedNet {},
+  // These aren't provided in `run`, because the prover can't get through its claims with the
+  // wrappers of Net and Tls inside it. The pool comes after them so that they count its
+  // connections, and it's quiet because the report says why a cue is unchecked.
+  with Opening = connections.Backlog.new(),
+      Net = connections.CountedNet {},
       Tls = connections.CountedTls {},
-      Http = client.new_pool(quiet: true),
-      FirstInLine = Semaphore.new(1) {
+      Http = client.new_pool(quiet: true) {
     run(options) catch failure {
       match failure {
         :bad_input(message) => report_error(2, message)
