@@ -7,6 +7,9 @@ import ./connections
 pub type Attempts = Int where it >= 1
 pub type Glossary { api: web.Client, timeout: Duration, attempts: Attempts }
 
+// Makes one task's calls to the glossary, one at a time.
+pub type Caller { glossary: Glossary, was_last_call_answered: Bool = false }
+
 // A term in a cue that isn't approved, and what to write instead if the glossary says.
 pub data Term is Json { term: Text, approved: Text? }
 
@@ -27,15 +30,24 @@ const max_retry_delay = 30s
 // `timeout` limits each attempt. The client's own retries aren't used, because they wouldn't repeat
 // a call whose reply is garbled.
 pub fn at(url: Url, timeout: Duration, attempts: Attempts) -> Glossary {
-  Glossary { api: web.Client { site: web.site(url), timeout }, timeout, attempts }
+  Glossary { api: web.Client { site: web.site(url) }, timeout, attempts }
 }
 
-pub fn Glossary.wait_to_connect(self) { connections.wait_for_turn(@timeout) }
+pub fn Caller.new(take glossary: Glossary) -> Caller { Caller { glossary } }
 
-pub fn Glossary.check(self, language: Str, text: Str) -> Answer {
-  // Every call asks about this text in this language.
+// A first call, or one after a failure, is likely to need a new connection and so waits for its
+// turn. An answer usually leaves one to reuse, so a healthy language isn't slowed.
+pub fn Caller.wait_for_turn(self) {
+  if not @was_last_call_answered { connections.wait_for_turn(@glossary.timeout) }
+}
+
+// Call `wait_for_turn` first. This waits only before retries, so that a cue can still be left
+// unasked when its first turn comes.
+pub fn Caller.check(edit self, language: Str, text: Str) -> Answer {
+  // Every call asks about this text in this language, within the editor's timeout.
   claim before web.Client.send(api, path, request) {
-    api == @api
+    api == old @glossary.api
+      and request.timeout == old @glossary.timeout
       and path == "/check"
       and request.method == "POST"
       and request.body is :json(body)
@@ -61,21 +73,24 @@ pub fn Glossary.check(self, language: Str, text: Str) -> Answer {
 
   // There's always an attempt, but no more than the editor allows. Within one, the client sends the
   // call again if a reused connection closes before any reply.
-  claim 1 <= web.Client.send.calls.size <= @attempts
+  claim 1 <= web.Client.send.calls.size <= old @glossary.attempts
   claim result is not :not_asked
+  claim identical(@glossary, old @glossary)
 
   question = json.encode(Question { language, text })
-  var retries = backoff.Backoff.new(@attempts, first_retry_delay, max_retry_delay)
+  var retries = backoff.Backoff.new(@glossary.attempts, first_retry_delay, max_retry_delay)
   loop {
-    terms = @ask(question) catch failure {
+    terms = @glossary.ask(question) catch failure {
+      @was_last_call_answered = false
       if failure.may_retry and retries.wait(at_least: failure.retry_after) {
-        @wait_to_connect()
+        @wait_for_turn()
         continue
       }
 
       return :unanswered(failure.reason)
     }
 
+    @was_last_call_answered = true
     return :answered(terms)
   }
 }
@@ -86,6 +101,7 @@ fn Glossary.ask(self, question: Str) -> List<Term> {
   request = web.Request {
     method: "POST",
     body: :json(question),
+    timeout: @timeout,
     effect: :reads,
     truncate_body: true,
     allow_close_delimited: true,

@@ -7,7 +7,8 @@ const approval = `{"unapproved":[]}`
 // Returns the answer after these replies, and the number of calls that it took.
 fn check_with(replies: List<web.SendResult>) -> (Answer, Int) {
   var http = web.FakeHttp { replies }
-  answer = with Http = edit http { at("https://glossary.example", 2s, 3).check("en", "Hi") }
+  var caller = Caller.new(at("https://glossary.example", 2s, 3))
+  answer = with Http = edit http { caller.check("en", "Hi") }
   (answer, http.sent.size)
 }
 
@@ -22,9 +23,8 @@ test "the service's terms are passed on" {
 
 test "the question has the cue's text and language, as README.md spells them" {
   var http = web.FakeHttp { replies: [web.reply(500), web.reply(200, approval)] }
-  with Http = edit http {
-    _ = at("https://glossary.example/v1", 2s, 3).check("fr", "\"Où\"\n?")
-  }
+  var caller = Caller.new(at("https://glossary.example/v1", 2s, 3))
+  with Http = edit http { _ = caller.check("fr", "\"Où\"\n?") }
 
   expect http.sent.size == 2
   for request in http.sent {

@@ -15,7 +15,7 @@ import ./breaker { Breaker }
 import ./collator { Collator }
 import ./cues { Cue }
 import ./gates { Gates }
-import ./glossary { Answer, Glossary }
+import ./glossary { Answer, Caller, Glossary }
 import ./hiding { Accepted }
 import ./report { Checked, Tally }
 import ./speed
@@ -188,40 +188,41 @@ fn ask_glossary(language: Str, glossary: Glossary) {
       and checked == Checked { cue, timing, reading, wording }
   }
 
-  // An answer usually leaves a connection to reuse, so a healthy language isn't slowed.
-  var was_answered = false
+  var caller = Caller.new(glossary)
   while queue.pop(wording_queue) is :ok(Paced { cue, timing, reading }) {
-    if not was_answered and not Asking.has_given_up() { glossary.wait_to_connect() }
-
-    wording = ask_unless_given_up(glossary, language, cue.text)
-    was_answered = wording is :answered(_)
+    wording = ask_unless_given_up(edit caller, language, cue.text)
     if not queue.put(report_queue, Checked { cue, timing, reading, wording }) { break }
   }
 }
 
-fn ask_unless_given_up(glossary: Glossary, language: Str, text: Str) -> Answer {
+fn ask_unless_given_up(edit caller: Caller, language: Str, text: Str) -> Answer {
   // A cue is left unasked just when its language has given up, and then it causes no call.
   claim (result is :not_asked) == (Asking.has_given_up returned true)
-  claim before Glossary.check(_, _, _) { last Asking.has_given_up returned false }
+  claim before Caller.check(_, _, _) { last Asking.has_given_up returned false }
 
   // Any other cue is asked about as usual, and counted once, by how its last attempt ended.
   claim if result is not :not_asked {
-    last Glossary.check(_, asked_language, asked_text) returned answer
+    last Caller.check(_, asked_language, asked_text) returned answer
       and asked_language == language
       and asked_text == text
       and result == answer
   }
 
   claim before Asking.record(was_answered) {
-    last Glossary.check(_, _, _) returned answer and was_answered == (answer is :answered(_))
+    last Caller.check(_, _, _) returned answer and was_answered == (answer is :answered(_))
   }
 
   claim Asking.record.calls.size == if result is :not_asked { 0 } else { 1 }
-  claim Glossary.check.calls.size == if result is :not_asked { 0 } else { 1 }
+  claim Caller.check.calls.size == if result is :not_asked { 0 } else { 1 }
 
+  // A cue that won't be asked about mustn't wait for a turn.
+  if Asking.has_given_up() { return :not_asked }
+  caller.wait_for_turn()
+
+  // The language's other calls may have made it give up during that wait.
   if Asking.has_given_up() { return :not_asked }
 
-  answer = glossary.check(language, text)
+  answer = caller.check(language, text)
   Asking.record(answer is :answered(_))
   answer
 }
