@@ -34,19 +34,23 @@ pub fn Breaker.has_given_up(self) -> Bool {
   // While the glossary answers for every cue, no limit stops the asking.
   claim if (every was_answered in @history { was_answered }) { not result }
 
-  @limit is some(limit) and @unanswered >= limit
+  @is_at_limit()
 }
+
+// `record` needs this too. It can't call `has_given_up`, since the pipeline's claims take every
+// call of that for a decision about a cue.
+fn Breaker.is_at_limit(self) -> Bool { @limit is some(limit) and @unanswered >= limit }
 
 // Counts a cue whose last attempt has just ended.
 pub fn Breaker.record(edit self, was_answered: Bool) {
   claim @history == old @history + [was_answered]
 
-  @history = proof_only(@history + [was_answered])
-
   // A late answer, to a cue that was already being asked about, mustn't restart the asking.
-  if @limit is some(limit) and @unanswered >= limit { return }
+  if not @is_at_limit() {
+    @unanswered = if was_answered { 0 } else { @unanswered + 1 }
+  }
 
-  @unanswered = if was_answered { 0 } else { @unanswered + 1 }
+  @history = proof_only(@history + [was_answered])
 }
 
 // ## What the claims mean
