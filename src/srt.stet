@@ -38,7 +38,8 @@ pub fn parse(file: [u8]) -> List<Cue> {
 
   // Zeros may have cut a character in two, and then they're what's wrong. They aren't if the file
   // had already stopped being UTF-8, as one in UTF-16 has.
-  if file.find(0) is some(at) and file[..at].trim_partial_char().utf8() is some(start) {
+  if file.find(0) is some(at) {
+    start = file[..at].trim_partial_char().utf8() else fail NotUtf8 {}
     fail Invalid { line_number: start.count("\n") + 1, problem: :zero_byte }
   }
 
