@@ -13,7 +13,7 @@ pub data TooFast { speed: Speed, limit: Limit }
 pub type Fault = no_text | no_time | too_fast(TooFast)
 
 pub fn check(cue: Cue, limit: Limit) -> Fault? {
-  spec tenths = character_count(cue.text) * 10
+  spec tenths = character_count(cue.text) * 10  // A Speed's units are tenths.
   spec length_ms = cue.span.end - cue.span.start
 
   // A cue passes just when it has text, and that can be read in this cue's time, at this limit.
@@ -21,7 +21,8 @@ pub fn check(cue: Cue, limit: Limit) -> Fault? {
   claim (result == :no_text) == (tenths == 0)
   claim (result == :no_time) == (tenths > 0 and length_ms <= 0)
 
-  // The editor is shown that limit, and the least that would let the cue pass.
+  // The editor is shown that limit, and the least that would let the cue pass. So the speed never
+  // looks as if it were allowed.
   claim if result is some(:too_fast(TooFast { speed, limit: shown_limit })) {
     shown_limit == limit
       and length_ms > 0
@@ -54,13 +55,6 @@ fn is_invisible(c: Char) -> Bool {
 fn is_visible(grapheme: Str) -> Bool { grapheme.char_list().any(c => not is_invisible(c)) }
 
 fn compare(characters: Size, length_ms: Int, limit: Limit) -> Fault? {
-  // A cue passes just when there's text to read, and a viewer who reads at the limit finishes it.
-  // A Speed's units are tenths.
-  claim (result is none) == (characters > 0 and characters * 10 * 1000 <= limit.units * length_ms)
-
-  // The editor is never shown a speed that looks as if it were allowed.
-  claim if result is some(:too_fast(too_fast)) { too_fast.speed > limit }
-
   if characters == 0 { return :no_text }
   if length_ms <= 0 { return :no_time }
 
