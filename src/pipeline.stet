@@ -200,6 +200,15 @@ fn ask_unless_given_up(edit caller: Caller, language: Str, text: Str) -> Answer 
   claim (result is :not_asked) == (Asking.has_given_up returned true)
   claim before Caller.check(_, _, _) { last Asking.has_given_up returned false }
 
+  // That's decided afresh after the wait for a turn.
+  claim before Asking.has_given_up() {
+    Asking.has_given_up.calls.size == Caller.wait_for_turn.calls.size
+  }
+
+  claim before Caller.check(_, _, _) {
+    Asking.has_given_up.calls.size > Caller.wait_for_turn.calls.size
+  }
+
   // Any other cue is asked about as usual, and counted once, by how its last attempt ended.
   claim if result is not :not_asked {
     last Caller.check(_, asked_language, asked_text) returned answer
